@@ -1,0 +1,3 @@
+# Tasks on Several Boards
+
+An HTTP service on Postgres, where one task can be on several teams' boards.

@@ -1,0 +1,33 @@
+// What the scenes share. Each runs the real server beside an empty database.
+import json
+import server/db { Schema }
+import server/scenarios { Reply, TestClient, as_user }
+import server/test_db
+import ./database
+import ./main
+
+const admin_token: Str = "the-admin-token-for-tests"
+
+pub fn with_server(scene: fn()) {
+  test_db.run(main.main, database.Migrations.steps, settings: ["ADMIN_TOKEN={admin_token}"], scene)
+}
+
+fn with_token(name: Str, token: Str) -> TestClient {
+  as_user(name).with_header("authorization", "Bearer {token}")
+}
+
+pub fn staff() -> TestClient { with_token("admin", admin_token) }
+
+// Adds an account, and returns a client that's signed in to it.
+pub fn person(name: Str) -> TestClient {
+  body = json.object().put("name", name).put("role", "member").finish()
+  id = staff().post("/accounts", body).int_at("id")
+  with_token(name, staff().post("/accounts/{id}/token", "").text_at("token"))
+}
+
+pub fn id_of(client: TestClient) -> Int { client.get("/me").int_at("id") }
+
+// Returns one field of each item of a list in the reply.
+pub fn texts(reply: Reply, list: Str, field: Str) -> List<Text> {
+  List.filled_by(reply.int_at("{list}.size"), i => reply.text_at("{list}.{i}.{field}"))
+}
