@@ -24,5 +24,22 @@ pub Migrations is db.Schema {
         insert into account (name, role) values ('admin', 'staff')
         """,
     ),
+    db.step(
+      "create_board",
+      """
+        create table board (
+          id bigserial primary key,
+          name text not null,
+          created_by bigint not null references account);
+        create index board_by_creator on board (created_by);
+
+        create table membership (
+          board_id bigint not null references board on delete cascade,
+          account_id bigint not null references account,
+          role text not null check (role in ('member', 'admin')),
+          primary key (board_id, account_id));
+        create index membership_by_account on membership (account_id, board_id)
+        """,
+    ),
   ]
 }

@@ -31,3 +31,11 @@ pub fn id_of(client: TestClient) -> Int { client.get("/me").int_at("id") }
 pub fn texts(reply: Reply, list: Str, field: Str) -> List<Text> {
   List.filled_by(reply.int_at("{list}.size"), i => reply.text_at("{list}.{i}.{field}"))
 }
+
+pub data TestBoard { id: Int, path: Text }
+
+pub fn new_board(admin: TestClient, name: Str) -> TestBoard {
+  reply = admin.post("/boards", json.object().put("name", name).finish())
+  id = reply.int_at("id")
+  TestBoard { id, path: "/boards/{id}" }
+}

@@ -1,7 +1,20 @@
 // How much a request may send, ask for and store.
+import error
 import server/owned
 
 pub type Name = Text where 1 <= it.char_count() <= 100
 
 // Reads a list's `after` and `limit` from the query string.
 pub type Paging = owned.Wanted<200>
+
+// Quotas bound what one person can store, and how many rows one request can have to change.
+pub table Quota      | most: Int {
+  boards_per_creator | 1_000
+}
+
+// Fails with 409 unless there's room for one more than `used`.
+pub fn Quota.check_room(self, used: Int) {
+  if used >= @most {
+    fail error.conflict("The quota {self} is {@most}, and has been reached.", code: "quota")
+  }
+}
