@@ -137,6 +137,20 @@ pub fn Admin.board(self) -> sql.Writable<Boards, sql.Everyone> {
   Boards.rows().where("id = {@member.board_id}")
 }
 
+pub fn Member.memberships(self) -> sql.Rows<Memberships> {
+  Memberships.rows().where("board_id = {@board_id}").read_only()
+}
+
+pub fn Admin.memberships(self) -> sql.Writable<Memberships, sql.Everyone> {
+  Memberships.rows().restrict_to("board_id = {@member.board_id}")
+}
+
+// Anyone may leave, but only an admin may remove someone else.
+pub fn Member.end_membership(self, account: Id<Accounts>) -> sql.Statement {
+  if account != @account_id { _ = @as_admin() }
+  "delete from {Memberships.rows()} where board_id = {@board_id} and account_id = {account}"
+}
+
 pub fn boards_of(caller: SignedIn<Text>) -> sql.Rows<Boards> {
   mine = Memberships.rows().where("account_id = {account_id(caller)}")
   Boards.rows().where("id in (select membership.board_id from {mine})").read_only()

@@ -1,5 +1,6 @@
 // The tables. `stet test` checks every statement in the program against them.
 import server/db
+import server/db_rules
 import server/idempotency_sql
 
 pub type Migrations {}
@@ -40,6 +41,12 @@ pub Migrations is db.Schema {
           primary key (board_id, account_id));
         create index membership_by_account on membership (account_id, board_id)
         """,
+    ),
+    db_rules.always(
+      "board_has_admin",
+      "board",
+      "exists (select 1 from membership where board_id = board.id and role = 'admin')",
+      message: "A board needs an admin. Appoint another first, or delete the board.",
     ),
   ]
 }

@@ -32,10 +32,17 @@ pub fn texts(reply: Reply, list: Str, field: Str) -> List<Text> {
   List.filled_by(reply.int_at("{list}.size"), i => reply.text_at("{list}.{i}.{field}"))
 }
 
-pub data TestBoard { id: Int, path: Text }
+pub data TestBoard { id: Int, path: Text, admin: TestClient }
 
 pub fn new_board(admin: TestClient, name: Str) -> TestBoard {
   reply = admin.post("/boards", json.object().put("name", name).finish())
   id = reply.int_at("id")
-  TestBoard { id, path: "/boards/{id}" }
+  TestBoard { id, path: "/boards/{id}", admin }
+}
+
+pub fn TestBoard.member_path(self, client: TestClient) -> Text { "{@path}/members/{id_of(client)}" }
+
+pub fn TestBoard.admit(self, client: TestClient, role: Str = "member") {
+  body = json.object().put("role", role).finish()
+  expect @admin.put(@member_path(client), body).status() == 200
 }

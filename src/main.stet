@@ -12,10 +12,12 @@ import ./access { Role }
 import ./accounts
 import ./boards
 import ./database
+import ./members
 
 fn add_routes(edit router: http.Router<Text>) {
   accounts.add_routes(edit router)
   boards.add_routes(edit router)
+  members.add_routes(edit router)
   router.health("/healthz", () => true)
 }
 

@@ -1,0 +1,48 @@
+// The routes for who belongs to a board. The database refuses to leave a board with no admin.
+import error
+import json { Json }
+import sql { Row }
+import server/db { Page, Tx }
+import server/http
+import server/row
+import server/row_ids { Id }
+import server/verbs { Verbs }
+import ./access { Accounts, Admin, BoardRole, Member, Person }
+import ./sizes { Paging, Quota }
+
+pub fn add_routes(edit router: http.Router<Text>) {
+  router.query("GET /boards/:board/members", list_members)
+  router.change("PUT /boards/:board/members/:account", set_member)
+  router.change("DELETE /boards/:board/members/:account", remove_member)
+}
+
+data MemberView is Json, Row { id: Id<Accounts>, name: Text, role: BoardRole }
+
+fn list_members(member: Member, edit tx: Tx, paging: Paging) -> Page<MemberView> {
+  rows: sql.Rows<MemberView> = """
+    select account.id, account.name, membership.role
+    from {member.memberships()} join {access.people()} on account.id = membership.account_id
+    """
+  tx.page<MemberView>(rows, "id", paging.page())
+}
+
+data Grant is Json { role: BoardRole }
+
+// Adds someone to the board, or changes their role.
+fn set_member(admin: Admin, edit tx: Tx, account: Id<Accounts>, grant: Grant) -> MemberView {
+  person = error.found(tx.find<Person>(access.people(), account))
+  memberships = admin.memberships()
+  others = tx.one<Int>("select count(*) from {memberships} where account_id <> {account}")
+  Quota.members_per_board.check_room(row.required(others))
+
+  tx.execute("""
+    insert into {memberships} (board_id, account_id, role)
+    values ({admin.member.board_id}, {account}, {grant.role})
+    on conflict (board_id, account_id) do update set role = excluded.role
+    """)
+  MemberView { id: account, name: person.name, role: grant.role }
+}
+
+fn remove_member(member: Member, edit tx: Tx, account: Id<Accounts>) {
+  tx.must_change(member.end_membership(account))
+}
