@@ -173,3 +173,25 @@ pub fn create_board(edit tx: Tx, caller: SignedIn<Text>, name: Str) -> Admin {
     """)
   Admin { member: Member { account_id: creator, board_id, role: :admin } }
 }
+
+// ## Columns
+
+pub type Columns {}
+
+Columns is tables.Shared {
+  name = "board_column"
+  fixed = ["board_id", "is_finished"]
+}
+
+pub Columns is row_ids.Table {
+  Key = Int
+  fn column() -> row_ids.Column { Columns.whole().ids_in("id") }
+}
+
+pub fn Member.columns(self) -> sql.Rows<Columns> {
+  Columns.rows().where("board_id = {@board_id}").read_only()
+}
+
+pub fn Admin.columns(self) -> sql.Writable<Columns, sql.Everyone> {
+  Columns.rows().restrict_to("board_id = {@member.board_id}")
+}

@@ -7,6 +7,7 @@ import server/row
 import server/row_ids { Id }
 import server/verbs { Verbs }
 import ./access { Admin, BoardRole, Boards, Member }
+import ./columns { Column }
 import ./sizes { Name, Paging, Quota }
 
 pub fn add_routes(edit router: http.Router<Text>) {
@@ -22,11 +23,16 @@ fn list_boards(caller: SignedIn<Text>, paging: Paging) -> Page<Board> {
   db.page<Board>(access.boards_of(caller), "id", paging.page())
 }
 
-data BoardView is Json { id: Id<Boards>, name: Text, my_role: BoardRole }
+data BoardView is Json { id: Id<Boards>, name: Text, my_role: BoardRole, columns: List<Column> }
 
 fn show_board(member: Member, edit tx: Tx) -> BoardView {
   name = row.required(tx.one<Text>("select name from {member.board()}"))
-  BoardView { id: member.board_id, name, my_role: member.role }
+  BoardView {
+    id: member.board_id,
+    name,
+    my_role: member.role,
+    columns: columns.in_order(edit tx, member),
+  }
 }
 
 data Naming is Json { name: Name }
@@ -34,6 +40,7 @@ data Naming is Json { name: Name }
 fn add_board(caller: SignedIn<Text>, edit tx: Tx, new: Naming) -> Created<BoardView> {
   Quota.boards_per_creator.check_room(access.count_boards_made_by(edit tx, caller))
   admin = access.create_board(edit tx, caller, new.name)
+  columns.add_starting_columns(edit tx, admin)
   Created(show_board(admin.member, edit tx))
 }
 

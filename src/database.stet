@@ -48,5 +48,27 @@ pub Migrations is db.Schema {
       "exists (select 1 from membership where board_id = board.id and role = 'admin')",
       message: "A board needs an admin. Appoint another first, or delete the board.",
     ),
+    db.step(
+      "create_board_column",
+      """
+        create table board_column (
+          id bigserial primary key,
+          board_id bigint not null references board on delete cascade,
+          name text not null,
+          is_finished boolean not null,
+          position bigint not null,
+          constraint column_order unique (board_id, position) deferrable initially deferred);
+        create unique index one_finished_column on board_column (board_id) where is_finished
+        """,
+    ),
+    // So a task that's finished or reopened on one board has somewhere to go on the others.
+    db_rules.always(
+      "board_has_open_and_finished",
+      "board",
+      """
+        exists (select 1 from board_column where board_id = board.id and is_finished)
+        and exists (select 1 from board_column where board_id = board.id and not is_finished)
+        """,
+    ),
   ]
 }

@@ -27,17 +27,27 @@ pub fn person(name: Str) -> TestClient {
 
 pub fn id_of(client: TestClient) -> Int { client.get("/me").int_at("id") }
 
+// Returns a JSON body that has just this field.
+pub fn field(name: Str, id: Int) -> Text { json.object().put(name, id).finish() }
+
 // Returns one field of each item of a list in the reply.
 pub fn texts(reply: Reply, list: Str, field: Str) -> List<Text> {
   List.filled_by(reply.int_at("{list}.size"), i => reply.text_at("{list}.{i}.{field}"))
 }
 
-pub data TestBoard { id: Int, path: Text, admin: TestClient }
+pub data TestBoard { id: Int, path: Text, admin: TestClient, to_do: Int, doing: Int, done: Int }
 
 pub fn new_board(admin: TestClient, name: Str) -> TestBoard {
   reply = admin.post("/boards", json.object().put("name", name).finish())
   id = reply.int_at("id")
-  TestBoard { id, path: "/boards/{id}", admin }
+  TestBoard {
+    id,
+    path: "/boards/{id}",
+    admin,
+    to_do: reply.int_at("columns.0.id"),
+    doing: reply.int_at("columns.1.id"),
+    done: reply.int_at("columns.2.id"),
+  }
 }
 
 pub fn TestBoard.member_path(self, client: TestClient) -> Text { "{@path}/members/{id_of(client)}" }
@@ -46,3 +56,7 @@ pub fn TestBoard.admit(self, client: TestClient, role: Str = "member") {
   body = json.object().put("role", role).finish()
   expect @admin.put(@member_path(client), body).status() == 200
 }
+
+pub fn TestBoard.column_path(self, column: Int) -> Text { "{@path}/columns/{column}" }
+
+pub fn TestBoard.column_names(self) -> List<Text> { texts(@admin.get(@path), "columns", "name") }

@@ -11,6 +11,7 @@ import server/http
 import ./access { Role }
 import ./accounts
 import ./boards
+import ./columns
 import ./database
 import ./members
 
@@ -18,6 +19,7 @@ fn add_routes(edit router: http.Router<Text>) {
   accounts.add_routes(edit router)
   boards.add_routes(edit router)
   members.add_routes(edit router)
+  columns.add_routes(edit router)
   router.health("/healthz", () => true)
 }
 

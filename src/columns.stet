@@ -1,0 +1,67 @@
+// A board's columns. Exactly one is its finished column, and the others are called open.
+import error
+import json { Json }
+import sql { Row }
+import server/db { Tx }
+import server/http { Created }
+import server/row
+import server/row_ids { Id }
+import server/verbs { Verbs }
+import ./access { Admin, Columns, Member }
+import ./ordering
+import ./sizes { Name, Quota }
+
+pub fn add_routes(edit router: http.Router<Text>) {
+  router.change("POST /boards/:board/columns", add_column)
+  router.change("PATCH /boards/:board/columns/:column", rename_column)
+  router.change("POST /boards/:board/columns/:column/move", move_column)
+}
+
+pub data Column is Json, Row { id: Id<Columns>, name: Text, is_finished: Bool }
+
+pub fn in_order(edit tx: Tx, member: Member) -> List<Column> {
+  tx.all<Column>("select * from {member.columns()} order by position")
+}
+
+// Fails with 404 unless the column is on the member's board.
+pub fn find(edit tx: Tx, member: Member, id: Id<Columns>) -> Column {
+  error.found(tx.find<Column>(member.columns(), id))
+}
+
+pub fn add_starting_columns(edit tx: Tx, admin: Admin) {
+  _ = append(edit tx, admin, "To do", is_finished: false)
+  _ = append(edit tx, admin, "Doing", is_finished: false)
+  _ = append(edit tx, admin, "Done", is_finished: true)
+}
+
+fn append(edit tx: Tx, admin: Admin, name: Str, is_finished: Bool) -> Column {
+  columns = admin.columns()
+  position = row.required(tx.one<Int>("select coalesce(max(position), 0) + 1 from {columns}"))
+  added = tx.execute_one<Column>("""
+    insert into {columns} (board_id, name, is_finished, position)
+    values ({admin.member.board_id}, {name}, {is_finished}, {position}) returning *
+    """)
+  row.required(added)
+}
+
+data Naming is Json { name: Name }
+
+fn add_column(admin: Admin, edit tx: Tx, new: Naming) -> Created<Column> {
+  Quota.columns_per_board.check_room(in_order(edit tx, admin.member).size)
+  Created(append(edit tx, admin, new.name, is_finished: false))
+}
+
+fn rename_column(admin: Admin, edit tx: Tx, column: Id<Columns>, new: Naming) -> Column {
+  tx.must_change("update {admin.columns()} set name = {new.name} where id = {column}")
+  find(edit tx, admin.member, column)
+}
+
+data Move is Json { before: Id<Columns>? = none }
+
+fn move_column(admin: Admin, edit tx: Tx, column: Id<Columns>, move: Move) {
+  ids = in_order(edit tx, admin.member).map(other => other.id)
+  if not ids.has(column) { fail error.not_found() }
+  placed = ordering.place(ids, column, move.before)
+  order = error.check_field("before", placed, "must be another of this board's columns")
+  tx.execute("update {admin.columns()} set position = array_position({order}::bigint[], id)")
+}
