@@ -195,3 +195,86 @@ pub fn Member.columns(self) -> sql.Rows<Columns> {
 pub fn Admin.columns(self) -> sql.Writable<Columns, sql.Everyone> {
   Columns.rows().restrict_to("board_id = {@member.board_id}")
 }
+
+// ## Tasks and their cards
+
+pub type Tasks {}
+Tasks is tables.Shared { name = "task" }
+
+pub Tasks is row_ids.Table {
+  Key = Int
+  fn column() -> row_ids.Column { Tasks.whole().ids_in("id") }
+}
+
+pub type Cards {}
+
+Cards is tables.Shared {
+  name = "card"
+  fixed = ["board_id", "task_id"]
+}
+
+pub fn Member.cards(self) -> sql.Writable<Cards, sql.Everyone> {
+  Cards.rows().restrict_to("board_id = {@board_id}")
+}
+
+// Tasks that the caller sees, because each is on a board of theirs. A change to a task follows it
+// to all of its boards, so this reaches its cards even on those that the caller doesn't belong to.
+pub check SeenTasks { pub ids: List<Id<Tasks>> }
+
+// Fails with 404 unless the account sees every one of these tasks.
+fn see_as(edit tx: Tx, account: Id<Accounts>, take ids: List<Id<Tasks>>) -> SeenTasks {
+  seen = tx.one<Int>("""
+    select count(distinct card.task_id)
+    from {Cards.rows()} join {Memberships.rows()} on membership.board_id = card.board_id
+    where card.task_id = any({ids}) and membership.account_id = {account}
+    """)
+  if row.required(seen) != ids.size { fail error.not_found() }
+  SeenTasks { ids }
+}
+
+pub fn Member.see(self, edit tx: Tx, take ids: List<Id<Tasks>>) -> SeenTasks {
+  see_as(edit tx, @account_id, ids)
+}
+
+pub fn SeenTasks.tasks(self) -> sql.Writable<Tasks, sql.Everyone> {
+  Tasks.rows().where("id = any({@ids})")
+}
+
+pub fn SeenTasks.cards(self) -> sql.Writable<Cards, sql.Everyone> {
+  Cards.rows().where("task_id = any({@ids})")
+}
+
+// A caller who sees the task in the path. Anyone else gets 404.
+pub check Viewer { pub account_id: Id<Accounts>, pub task_id: Id<Tasks> }
+
+pub data OfTask { task: Id<Tasks> }
+
+pub Viewer is verbs.Caller<Text> {
+  checks = ["member of one of the task's boards"]
+
+  fn admit(take by: SignedIn<Text>, given: OfTask, edit tx: Tx) -> Viewer {
+    find_viewer(edit tx, account_id(by), given.task)
+  }
+}
+
+fn find_viewer(edit tx: Tx, account: Id<Accounts>, task_id: Id<Tasks>) -> Viewer {
+  _ = see_as(edit tx, account, [task_id])
+  Viewer { account_id: account, task_id }
+}
+
+pub fn Viewer.task(self) -> SeenTasks { SeenTasks { ids: [@task_id] } }
+
+// Adds a task whose home is this board. It needs a card here before the transaction can commit.
+pub fn Member.create_task(
+  self,
+  edit tx: Tx,
+  title: Str,
+  description: Str,
+  is_finished: Bool,
+) -> Viewer {
+  task_id = tx.execute_one<Id<Tasks>>("""
+    insert into {Tasks.rows()} (title, description, is_finished, home_board_id)
+    values ({title}, {description}, {is_finished}, {@board_id}) returning id
+    """)
+  Viewer { account_id: @account_id, task_id: row.required(task_id) }
+}

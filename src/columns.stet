@@ -28,6 +28,19 @@ pub fn find(edit tx: Tx, member: Member, id: Id<Columns>) -> Column {
   error.found(tx.find<Column>(member.columns(), id))
 }
 
+// Returns the column that the caller chose, or else the board's first of the given kind.
+pub fn chosen_or_first(
+  edit tx: Tx,
+  member: Member,
+  chosen: Id<Columns>?,
+  is_finished: Bool,
+) -> Column {
+  if chosen is some(id) { return find(edit tx, member, id) }
+  columns = in_order(edit tx, member)
+  columns.first_where(column => column.is_finished == is_finished)
+    else panic("the database keeps an open and a finished column on every board")
+}
+
 pub fn add_starting_columns(edit tx: Tx, admin: Admin) {
   _ = append(edit tx, admin, "To do", is_finished: false)
   _ = append(edit tx, admin, "Doing", is_finished: false)

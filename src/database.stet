@@ -70,5 +70,39 @@ pub Migrations is db.Schema {
         and exists (select 1 from board_column where board_id = board.id and not is_finished)
         """,
     ),
+    // A card repeats `is_finished`, so that foreign keys can tie it to its task and its column.
+    // None of these keys cascades, so a task, a column or a board can't go while it has a card.
+    db.step(
+      "create_task_and_card",
+      """
+        create table task (
+          id bigserial primary key,
+          title text not null,
+          description text not null,
+          is_finished boolean not null,
+          home_board_id bigint not null,
+          unique (id, is_finished));
+
+        alter table board_column add unique (id, board_id, is_finished);
+
+        create table card (
+          id bigserial primary key,
+          task_id bigint not null,
+          board_id bigint not null,
+          column_id bigint not null,
+          is_finished boolean not null,
+          position bigint not null,
+          constraint once_per_board unique (task_id, board_id),
+          constraint card_order unique (column_id, position) deferrable initially deferred,
+          constraint card_agrees_with_task foreign key (task_id, is_finished)
+            references task (id, is_finished) deferrable initially deferred,
+          constraint card_agrees_with_column foreign key (column_id, board_id, is_finished)
+            references board_column (id, board_id, is_finished));
+        create index card_by_board on card (board_id, task_id);
+
+        alter table task add constraint task_is_on_its_home foreign key (id, home_board_id)
+          references card (task_id, board_id) deferrable initially deferred
+        """,
+    ),
   ]
 }

@@ -60,3 +60,19 @@ pub fn TestBoard.admit(self, client: TestClient, role: Str = "member") {
 pub fn TestBoard.column_path(self, column: Int) -> Text { "{@path}/columns/{column}" }
 
 pub fn TestBoard.column_names(self) -> List<Text> { texts(@admin.get(@path), "columns", "name") }
+
+// Adds a task, and returns its id.
+pub fn TestBoard.add(self, title: Str, column: Int) -> Int {
+  body = json.object().put("title", title).put("column_id", column).finish()
+  @admin.post("{@path}/tasks", body).int_at("id")
+}
+
+// Returns the titles in each column, as in "[a b] [] [c]".
+pub fn TestBoard.picture(self) -> Text {
+  columns = texts(@admin.get(@path), "columns", "id").map(column => {
+    titles = texts(@admin.get("{@path}/columns/{column}/cards"), "items", "title")
+    "[{titles.join(" ")}]"
+  })
+
+  columns.join(" ")
+}

@@ -11,15 +11,19 @@ import server/http
 import ./access { Role }
 import ./accounts
 import ./boards
+import ./cards
 import ./columns
 import ./database
 import ./members
+import ./task_routes
 
 fn add_routes(edit router: http.Router<Text>) {
   accounts.add_routes(edit router)
   boards.add_routes(edit router)
   members.add_routes(edit router)
   columns.add_routes(edit router)
+  task_routes.add_routes(edit router)
+  cards.add_routes(edit router)
   router.health("/healthz", () => true)
 }
 

@@ -3,6 +3,8 @@ import error
 import server/owned
 
 pub type Name = Text where 1 <= it.char_count() <= 100
+pub type Title = Text where 1 <= it.char_count() <= 200
+pub type Description = Text where it.char_count() <= 5_000
 
 // Reads a list's `after` and `limit` from the query string.
 pub type Paging = owned.Wanted<200>
@@ -10,6 +12,7 @@ pub type Paging = owned.Wanted<200>
 // Quotas bound what one person can store, and how many rows one request can have to change.
 pub table Quota      | most: Int {
   boards_per_creator | 1_000
+  cards_per_board    | 10_000
   columns_per_board  | 100
   members_per_board  | 1_000
 }

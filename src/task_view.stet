@@ -1,0 +1,33 @@
+// A task as every reply shows it.
+import json { Json }
+import sql { Row }
+import server/db { Tx }
+import server/row_ids { Id }
+import ./access { Boards, Columns, SeenTasks, Tasks, Viewer }
+
+pub data TaskView is Json {
+  id: Id<Tasks>,
+  title: Text,
+  description: Text,
+  is_finished: Bool,
+  home_board_id: Id<Boards>,
+  cards: List<Place> = [],  // Oldest first.
+}
+
+TaskView is Row { skip cards }
+pub TaskView is row_ids.Searchable
+
+pub data Place is Json, Row { board_id: Id<Boards>, column_id: Id<Columns> }
+data CardRow is Row { task_id: Id<Tasks>, place: Place }
+
+// Returns the tasks in the order of `seen.ids`.
+pub fn all(edit tx: Tx, seen: SeenTasks) -> List<TaskView> {
+  var views = Map.of(tx.all<TaskView>("select * from {seen.tasks()}"), view => (view.id, view))
+  for card in tx.all<CardRow>("select * from {seen.cards()} order by id") {
+    views[card.task_id].cards.push(card.place)
+  }
+
+  seen.ids.map(id => views[id])
+}
+
+pub fn one(edit tx: Tx, viewer: Viewer) -> TaskView { all(edit tx, viewer.task())[0] }
