@@ -262,6 +262,10 @@ fn find_viewer(edit tx: Tx, account: Id<Accounts>, task_id: Id<Tasks>) -> Viewer
   Viewer { account_id: account, task_id }
 }
 
+pub fn Member.as_viewer(self, edit tx: Tx, task_id: Id<Tasks>) -> Viewer {
+  find_viewer(edit tx, @account_id, task_id)
+}
+
 pub fn Viewer.task(self) -> SeenTasks { SeenTasks { ids: [@task_id] } }
 
 // Adds a task whose home is this board. It needs a card here before the transaction can commit.

@@ -1,7 +1,9 @@
 // A card is a task's place on one board: a column, and a position among that column's cards.
+import error
+import json { Json }
 import sql { Row }
 import server/db { Page, Tx }
-import server/http
+import server/http { Created }
 import server/row
 import server/row_ids { Id }
 import server/verbs { Verbs }
@@ -12,6 +14,7 @@ import ./task_view { TaskView }
 
 pub fn add_routes(edit router: http.Router<Text>) {
   router.query("GET /boards/:board/columns/:column/cards", list_cards)
+  router.change("POST /boards/:board/cards", share_task)
 }
 
 data Slot is Row { task_id: Id<Tasks>, position: Int }
@@ -21,6 +24,26 @@ fn list_cards(member: Member, edit tx: Tx, column: Id<Columns>, paging: Paging) 
   slots = tx.page<Slot>(member.cards().where("column_id = {column}"), "position", paging.page())
   seen = member.see(edit tx, slots.items.map(slot => slot.task_id))
   Page { items: task_view.all(edit tx, seen), next: slots.next }
+}
+
+data Sharing is Json { task_id: Id<Tasks>, column_id: Id<Columns>? = none }
+
+// Puts a task that the member sees on another board on this one too.
+fn share_task(member: Member, edit tx: Tx, sharing: Sharing) -> Created<TaskView> {
+  viewer = member.as_viewer(edit tx, sharing.task_id)
+  task = task_view.one(edit tx, viewer)
+  if task.is_on(member.board_id) {
+    fail error.conflict("The task is already on this board.", code: "already_on_board")
+  }
+
+  Quota.boards_per_task.check_room(task.cards.size)
+  column = columns.chosen_or_first(edit tx, member, sharing.column_id, task.is_finished)
+  if column.is_finished != task.is_finished {
+    fail error.conflict("Sharing a task can't finish or reopen it.", code: "wrong_column")
+  }
+
+  append(edit tx, member, viewer, column)
+  Created(task_view.one(edit tx, viewer))
 }
 
 // Gives the viewer's task a card at the end of one of the member's columns.

@@ -67,6 +67,11 @@ pub fn TestBoard.add(self, title: Str, column: Int) -> Int {
   @admin.post("{@path}/tasks", body).int_at("id")
 }
 
+pub fn TestBoard.share(self, task: Int, column: Int) {
+  body = json.object().put("task_id", task).put("column_id", column).finish()
+  expect @admin.post("{@path}/cards", body).status() == 201
+}
+
 // Returns the titles in each column, as in "[a b] [] [c]".
 pub fn TestBoard.picture(self) -> Text {
   columns = texts(@admin.get(@path), "columns", "id").map(column => {

@@ -18,6 +18,11 @@ TaskView is Row { skip cards }
 pub TaskView is row_ids.Searchable
 
 pub data Place is Json, Row { board_id: Id<Boards>, column_id: Id<Columns> }
+
+pub fn TaskView.is_on(self, board: Id<Boards>) -> Bool {
+  @cards.any(card => card.board_id == board)
+}
+
 data CardRow is Row { task_id: Id<Tasks>, place: Place }
 
 // Returns the tasks in the order of `seen.ids`.

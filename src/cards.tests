@@ -1,0 +1,60 @@
+import json
+import tasks
+import server/scenarios
+import ./helpers { field, new_board, person, texts, with_server }
+
+with scenarios
+
+test "a shared task is one task, with a place of its own on each board" {
+  with_server(() => {
+    (ann, bo) = (person("ann"), person("bo"))
+    (europe, asia) = (new_board(ann, "Europe"), new_board(ann, "Asia"))
+    asia.admit(bo)
+    task = europe.add("a", europe.to_do)
+    expect bo.get("/tasks/{task}").status() == 404
+
+    asia.share(task, asia.doing)
+    edited = bo.patch("/tasks/{task}", `{"title":"b"}`)
+    expect texts(edited, "cards", "column_id") == ["{europe.to_do}", "{asia.doing}"]
+    expect edited.int_at("home_board_id") == europe.id
+    expect europe.picture() == "[b] [] []" and asia.picture() == "[] [b] []"
+    expect bo.get(europe.path).status() == 404
+  })
+}
+
+test "sharing takes someone who sees the task and belongs to the new board" {
+  with_server(() => {
+    (ann, bo) = (person("ann"), person("bo"))
+    (europe, asia) = (new_board(ann, "Europe"), new_board(bo, "Asia"))
+    body = field("task_id", europe.add("a", europe.to_do))
+    for caller in [ann, bo] {
+      expect caller.post("{asia.path}/cards", body).status() == 404
+    }
+  })
+}
+
+test "sharing a task neither finishes nor reopens it" {
+  with_server(() => {
+    ann = person("ann")
+    (europe, asia) = (new_board(ann, "Europe"), new_board(ann, "Asia"))
+    (open, finished) = (europe.add("a", europe.doing), europe.add("b", europe.done))
+    for (task, wrong_column) in [(open, asia.done), (finished, asia.doing)] {
+      body = json.object().put("task_id", task).put("column_id", wrong_column).finish()
+      expect ann.post("{asia.path}/cards", body).text_at("code") == "wrong_column"
+      expect ann.post("{asia.path}/cards", field("task_id", task)).status() == 201
+    }
+
+    expect asia.picture() == "[a] [] [b]"
+  })
+}
+
+test "when several add a task to a board at once, it gets one card" {
+  with_server(() => {
+    ann = person("ann")
+    (europe, asia) = (new_board(ann, "Europe"), new_board(ann, "Asia"))
+    body = field("task_id", europe.add("a", europe.to_do))
+    statuses = tasks.map_index(3, _ => ann.post("{asia.path}/cards", body).status())
+    expect statuses.sorted() == [201, 409, 409]
+    expect asia.picture() == "[a] [] []"
+  })
+}
