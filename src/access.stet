@@ -244,6 +244,29 @@ pub fn SeenTasks.cards(self) -> sql.Writable<Cards, sql.Everyone> {
   Cards.rows().where("task_id = any({@ids})")
 }
 
+fn SeenTasks.columns(self) -> sql.Rows<Columns> {
+  Columns.rows().where("board_id in (select card.board_id from {@cards()})").read_only()
+}
+
+pub data ColumnPosition is Row { column_id: Id<Columns>, position: Int }
+
+// The order of the columns on the tasks' boards. Their names stay private to each board's members.
+pub fn SeenTasks.column_positions(self) -> sql.Rows<ColumnPosition> {
+  "select id as column_id, position from {@columns()}"
+}
+
+pub data Landing is Row { board_id: Id<Boards>, column_id: Id<Columns>, last_position: Int }
+
+// For each of the tasks' boards, the end of its finished column, or else of its first open one.
+pub fn SeenTasks.landings(self, is_finished: Bool) -> sql.Rows<Landing> {
+  """
+    select distinct on (board_id) board_id, id as column_id, (
+      select coalesce(max(card.position), 0) from {Cards.rows()}
+      where card.column_id = board_column.id) as last_position
+    from {@columns()} where is_finished = {is_finished} order by board_id, position
+    """
+}
+
 // A caller who sees the task in the path. Anyone else gets 404.
 pub check Viewer { pub account_id: Id<Accounts>, pub task_id: Id<Tasks> }
 

@@ -14,6 +14,7 @@ import ./boards
 import ./cards
 import ./columns
 import ./database
+import ./finishing
 import ./members
 import ./task_routes
 
@@ -24,6 +25,7 @@ fn add_routes(edit router: http.Router<Text>) {
   columns.add_routes(edit router)
   task_routes.add_routes(edit router)
   cards.add_routes(edit router)
+  finishing.add_routes(edit router)
   router.health("/healthz", () => true)
 }
 
