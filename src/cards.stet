@@ -7,14 +7,17 @@ import server/http { Created }
 import server/row
 import server/row_ids { Id }
 import server/verbs { Verbs }
-import ./access { Columns, Member, Tasks, Viewer }
+import ./access { Boards, Columns, Member, Tasks, Viewer }
 import ./columns { Column }
+import ./finishing
+import ./ordering
 import ./sizes { Paging, Quota }
 import ./task_view { TaskView }
 
 pub fn add_routes(edit router: http.Router<Text>) {
   router.query("GET /boards/:board/columns/:column/cards", list_cards)
   router.change("POST /boards/:board/cards", share_task)
+  router.change("POST /boards/:board/cards/:task/move", move_card)
 }
 
 data Slot is Row { task_id: Id<Tasks>, position: Int }
@@ -55,5 +58,56 @@ pub fn append(edit tx: Tx, member: Member, viewer: Viewer, column: Column) {
   tx.execute("""
     insert into {cards} (board_id, task_id, column_id, is_finished, position)
     values ({member.board_id}, {viewer.task_id}, {column.id}, {column.is_finished}, {position})
+    """)
+}
+
+data Move is Json { column_id: Id<Columns>, before: Id<Tasks>? = none }
+
+// A move into or out of the finished column finishes or reopens the task on every board.
+fn move_card(member: Member, edit tx: Tx, task: Id<Tasks>, move: Move) -> TaskView {
+  viewer = member.as_viewer(edit tx, task)
+  if not task_view.one(edit tx, viewer).is_on(member.board_id) { fail error.not_found() }
+  column = columns.find(edit tx, member, move.column_id)
+  placed = ordering.place(in_order(edit tx, member, column), task, move.before)
+  order = error.check_field("before", placed, "must be another task in that column")
+
+  finishing.set_finished(edit tx, viewer.task(), column.is_finished)
+  arrange(edit tx, member, column, order)
+  task_view.one(edit tx, viewer)
+}
+
+// Returns the column's tasks, from top to bottom.
+pub fn in_order(edit tx: Tx, member: Member, column: Column) -> List<Id<Tasks>> {
+  cards = member.cards().where("column_id = {column.id}")
+  tx.all<Id<Tasks>>("select task_id from {cards} order by position")
+}
+
+data Card is Row {
+  task_id: Id<Tasks>,
+  board_id: Id<Boards>,
+  column_id: Id<Columns>,
+  is_finished: Bool,
+  position: Int,
+}
+
+// Makes `order` the whole of the column. Each of its tasks has to have a card on the board already.
+pub fn arrange(edit tx: Tx, member: Member, column: Column, order: [Id<Tasks>]) {
+  slots = tx.all<Slot>("select * from {member.cards()} where column_id = {column.id}")
+  positions = Map.of(slots, slot => (slot.task_id, slot.position))
+  var moved = List<Card>()
+  for index, task_id in order {
+    position = index + 1
+    if positions.get(task_id) == position { continue }
+    moved.push(Card {
+      task_id,
+      board_id: member.board_id,
+      column_id: column.id,
+      is_finished: column.is_finished,
+      position,
+    })
+  }
+
+  _ = tx.insert_all(member.cards(), moved, """
+    (task_id, board_id) do update set column_id = excluded.column_id, position = excluded.position
     """)
 }

@@ -58,3 +58,45 @@ test "when several add a task to a board at once, it gets one card" {
     expect asia.picture() == "[a] [] []"
   })
 }
+
+test "a move among open columns changes only that board" {
+  with_server(() => {
+    ann = person("ann")
+    (europe, asia) = (new_board(ann, "Europe"), new_board(ann, "Asia"))
+    (a, b, c) =
+      (europe.add("a", europe.to_do), europe.add("b", europe.to_do), europe.add("c", europe.to_do))
+    for task in [a, b, c] { asia.share(task, asia.to_do) }
+
+    expect europe.move(c, europe.to_do, before: a).status() == 200
+    expect europe.picture() == "[c a b] [] []"
+    expect europe.move(a, europe.doing).status() == 200
+    expect europe.move(b, europe.doing, before: a).status() == 200
+    expect europe.picture() == "[c] [b a] []" and asia.picture() == "[a b c] [] []"
+  })
+}
+
+test "a move into or out of the finished column is followed on the other boards" {
+  with_server(() => {
+    ann = person("ann")
+    (europe, asia) = (new_board(ann, "Europe"), new_board(ann, "Asia"))
+    (a, b) = (europe.add("a", europe.to_do), europe.add("b", europe.done))
+    asia.share(a, asia.doing)
+
+    expect europe.move(a, europe.done, before: b).json_at("is_finished") == "true"
+    expect europe.picture() == "[] [] [a b]" and asia.picture() == "[] [] [a]"
+    expect europe.move(a, europe.doing).json_at("is_finished") == "false"
+    expect europe.picture() == "[] [a] [b]" and asia.picture() == "[a] [] []"
+  })
+}
+
+test "a move has to name this board's card and column, and a neighbor in that column" {
+  with_server(() => {
+    ann = person("ann")
+    (europe, asia) = (new_board(ann, "Europe"), new_board(ann, "Asia"))
+    (a, b) = (europe.add("a", europe.to_do), europe.add("b", europe.to_do))
+    expect asia.move(a, asia.done).status() == 404 and europe.move(a, asia.done).status() == 404
+    expect europe.move(a, europe.done, before: b).status() == 400
+    expect europe.move(a, europe.to_do, before: a).status() == 400
+    expect europe.picture() == "[a b] [] []" and asia.picture() == "[] [] []"
+  })
+}

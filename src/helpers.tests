@@ -72,6 +72,11 @@ pub fn TestBoard.share(self, task: Int, column: Int) {
   expect @admin.post("{@path}/cards", body).status() == 201
 }
 
+pub fn TestBoard.move(self, task: Int, column: Int, before: Int? = none) -> Reply {
+  body = json.object().put("column_id", column).put("before", before).finish()
+  @admin.post("{@path}/cards/{task}/move", body)
+}
+
 // Returns the titles in each column, as in "[a b] [] [c]".
 pub fn TestBoard.picture(self) -> Text {
   columns = texts(@admin.get(@path), "columns", "id").map(column => {
