@@ -305,3 +305,31 @@ pub fn Member.create_task(
     """)
   Viewer { account_id: @account_id, task_id: row.required(task_id) }
 }
+
+// ## Assignees
+
+pub type Assignees {}
+
+Assignees is tables.Shared {
+  name = "assignee"
+  fixed = ["task_id", "account_id"]
+}
+
+pub fn SeenTasks.assignees(self) -> sql.Writable<Assignees, sql.Everyone> {
+  Assignees.rows().where("task_id = any({@ids})")
+}
+
+pub data Audience is Row { task_id: Id<Tasks>, account_id: Id<Accounts> }
+
+// Who sees each of the tasks. Someone has a row for each board that they see it on.
+pub fn SeenTasks.audience(self) -> sql.Rows<Audience> {
+  """
+    select card.task_id, membership.account_id
+    from {@cards()} join {Memberships.rows()} on membership.board_id = card.board_id
+    """
+}
+
+pub fn Member.cards_assigned_to(self, account: Id<Accounts>) -> sql.Rows<Cards> {
+  theirs = Assignees.rows().where("account_id = {account}")
+  @cards().where("task_id in (select assignee.task_id from {theirs})").read_only()
+}

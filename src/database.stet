@@ -104,5 +104,24 @@ pub Migrations is db.Schema {
           references card (task_id, board_id) deferrable initially deferred
         """,
     ),
+    db.step(
+      "create_assignee",
+      """
+        create table assignee (
+          task_id bigint not null references task on delete cascade,
+          account_id bigint not null references account,
+          primary key (task_id, account_id));
+        create index assignee_by_account on assignee (account_id, task_id)
+        """,
+    ),
+    db_rules.always(
+      "assignee_sees_task",
+      "assignee",
+      """
+        exists (
+          select 1 from card join membership on membership.board_id = card.board_id
+          where card.task_id = assignee.task_id and membership.account_id = assignee.account_id)
+        """,
+    ),
   ]
 }

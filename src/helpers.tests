@@ -86,3 +86,14 @@ pub fn TestBoard.picture(self) -> Text {
 
   columns.join(" ")
 }
+
+// Has each of these people take the task on.
+pub fn assign(task: Int, people: [TestClient]) {
+  for client in people {
+    expect client.put("/tasks/{task}/assignees/{id_of(client)}", "").status() == 200
+  }
+}
+
+pub fn assignee_ids(viewer: TestClient, task: Int) -> List<Int> {
+  json.decode<List<Int>>(viewer.get("/tasks/{task}").json_at("assignee_ids"))
+}

@@ -10,6 +10,7 @@ import server/db { Db, Tx }
 import server/http
 import ./access { Role }
 import ./accounts
+import ./assignees
 import ./boards
 import ./cards
 import ./columns
@@ -26,6 +27,7 @@ fn add_routes(edit router: http.Router<Text>) {
   task_routes.add_routes(edit router)
   cards.add_routes(edit router)
   finishing.add_routes(edit router)
+  assignees.add_routes(edit router)
   router.health("/healthz", () => true)
 }
 

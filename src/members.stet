@@ -7,7 +7,8 @@ import server/http
 import server/row
 import server/row_ids { Id }
 import server/verbs { Verbs }
-import ./access { Accounts, Admin, BoardRole, Member, Person }
+import ./access { Accounts, Admin, BoardRole, Member, Person, Tasks }
+import ./assignees
 import ./sizes { Paging, Quota }
 
 pub fn add_routes(edit router: http.Router<Text>) {
@@ -44,5 +45,10 @@ fn set_member(admin: Admin, edit tx: Tx, account: Id<Accounts>, grant: Grant) ->
 }
 
 fn remove_member(member: Member, edit tx: Tx, account: Id<Accounts>) {
+  // This comes first, since a member who is leaving won't see these tasks afterward.
+  ids = tx.all<Id<Tasks>>("select task_id from {member.cards_assigned_to(account)}")
+  assigned = member.see(edit tx, ids)
+
   tx.must_change(member.end_membership(account))
+  assignees.drop_those_without_access(edit tx, assigned)
 }

@@ -11,6 +11,7 @@ pub type Paging = owned.Wanted<200>
 
 // Quotas bound what one person can store, and how many rows one request can have to change.
 pub table Quota      | most: Int {
+  assignees_per_task | 20
   boards_per_creator | 1_000
   boards_per_task    | 20
   cards_per_board    | 10_000

@@ -3,7 +3,7 @@ import json { Json }
 import sql { Row }
 import server/db { Tx }
 import server/row_ids { Id }
-import ./access { Boards, Columns, SeenTasks, Tasks, Viewer }
+import ./access { Accounts, Boards, Columns, SeenTasks, Tasks, Viewer }
 
 pub data TaskView is Json {
   id: Id<Tasks>,
@@ -12,9 +12,14 @@ pub data TaskView is Json {
   is_finished: Bool,
   home_board_id: Id<Boards>,
   cards: List<Place> = [],  // Oldest first.
+  assignee_ids: List<Id<Accounts>> = [],
 }
 
-TaskView is Row { skip cards }
+TaskView is Row {
+  skip cards
+  skip assignee_ids
+}
+
 pub TaskView is row_ids.Searchable
 
 pub data Place is Json, Row { board_id: Id<Boards>, column_id: Id<Columns> }
@@ -24,12 +29,17 @@ pub fn TaskView.is_on(self, board: Id<Boards>) -> Bool {
 }
 
 data CardRow is Row { task_id: Id<Tasks>, place: Place }
+data AssigneeRow is Row { task_id: Id<Tasks>, account_id: Id<Accounts> }
 
 // Returns the tasks in the order of `seen.ids`.
 pub fn all(edit tx: Tx, seen: SeenTasks) -> List<TaskView> {
   var views = Map.of(tx.all<TaskView>("select * from {seen.tasks()}"), view => (view.id, view))
   for card in tx.all<CardRow>("select * from {seen.cards()} order by id") {
     views[card.task_id].cards.push(card.place)
+  }
+
+  for assignee in tx.all<AssigneeRow>("select * from {seen.assignees()} order by account_id") {
+    views[assignee.task_id].assignee_ids.push(assignee.account_id)
   }
 
   seen.ids.map(id => views[id])
