@@ -232,6 +232,10 @@ fn see_as(edit tx: Tx, account: Id<Accounts>, take ids: List<Id<Tasks>>) -> Seen
   SeenTasks { ids }
 }
 
+pub fn see(edit tx: Tx, caller: SignedIn<Text>, take ids: List<Id<Tasks>>) -> SeenTasks {
+  see_as(edit tx, account_id(caller), ids)
+}
+
 pub fn Member.see(self, edit tx: Tx, take ids: List<Id<Tasks>>) -> SeenTasks {
   see_as(edit tx, @account_id, ids)
 }
@@ -332,4 +336,9 @@ pub fn SeenTasks.audience(self) -> sql.Rows<Audience> {
 pub fn Member.cards_assigned_to(self, account: Id<Accounts>) -> sql.Rows<Cards> {
   theirs = Assignees.rows().where("account_id = {account}")
   @cards().where("task_id in (select assignee.task_id from {theirs})").read_only()
+}
+
+pub fn tasks_assigned_to(caller: SignedIn<Text>) -> sql.Rows<Tasks> {
+  mine = Assignees.rows().where("account_id = {account_id(caller)}")
+  Tasks.rows().where("id in (select assignee.task_id from {mine})").read_only()
 }

@@ -17,6 +17,7 @@ import ./columns
 import ./database
 import ./finishing
 import ./members
+import ./my_work
 import ./task_routes
 
 fn add_routes(edit router: http.Router<Text>) {
@@ -28,6 +29,7 @@ fn add_routes(edit router: http.Router<Text>) {
   cards.add_routes(edit router)
   finishing.add_routes(edit router)
   assignees.add_routes(edit router)
+  my_work.add_routes(edit router)
   router.health("/healthz", () => true)
 }
 
