@@ -28,6 +28,20 @@ pub fn find(edit tx: Tx, member: Member, id: Id<Columns>) -> Column {
   error.found(tx.find<Column>(member.columns(), id))
 }
 
+// Like `find`, but fails with 409 if the board can't do without the column.
+pub fn find_removable(edit tx: Tx, member: Member, id: Id<Columns>) -> Column {
+  column = find(edit tx, member, id)
+  if column.is_finished {
+    fail error.conflict("A board needs its finished column.", code: "finished_column")
+  }
+
+  if in_order(edit tx, member).count(other => not other.is_finished) == 1 {
+    fail error.conflict("A board needs an open column.", code: "last_open_column")
+  }
+
+  column
+}
+
 // Returns the column that the caller chose, or else the board's first of the given kind.
 pub fn chosen_or_first(
   edit tx: Tx,

@@ -77,6 +77,10 @@ pub fn TestBoard.move(self, task: Int, column: Int, before: Int? = none) -> Repl
   @admin.post("{@path}/cards/{task}/move", body)
 }
 
+pub fn TestBoard.combine(self, column: Int, into: Int) -> Reply {
+  @admin.post("{@column_path(column)}/combine", field("into", into))
+}
+
 // Returns the titles in each column, as in "[a b] [] [c]".
 pub fn TestBoard.picture(self) -> Text {
   columns = texts(@admin.get(@path), "columns", "id").map(column => {

@@ -14,6 +14,7 @@ import ./assignees
 import ./boards
 import ./cards
 import ./columns
+import ./combining
 import ./database
 import ./finishing
 import ./members
@@ -30,6 +31,7 @@ fn add_routes(edit router: http.Router<Text>) {
   finishing.add_routes(edit router)
   assignees.add_routes(edit router)
   my_work.add_routes(edit router)
+  combining.add_routes(edit router)
   router.health("/healthz", () => true)
 }
 

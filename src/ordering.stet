@@ -19,3 +19,15 @@ pub fn place<T: Equal + Plain>(order: [T], id: T, before: T?) -> List<T>? {
   at = if before is some(next) { try others.find(next) } else { others.size }
   others[..at] + [id] + others[at..]
 }
+
+// Returns the order of a column that has taken in another's cards, which go after its own.
+pub fn combine<T: Equal + Plain>(own: [T], incoming: [T]) -> List<T> {
+  claim result.size == own.size + incoming.size and result.starts_with(own)
+
+  // The cards from each column are all there, in the order that they had.
+  claim if every id in incoming { not own.has(id) } {
+    result.filter(id => own.has(id)) == own and result.filter(id => incoming.has(id)) == incoming
+  }
+
+  own + incoming
+}

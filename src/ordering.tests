@@ -3,3 +3,5 @@ expect place([1, 2, 3], 1, before: 3) == [2, 1, 3]
 expect place([1, 2, 3], 1, before: none) == [2, 3, 1]
 expect place([1, 2], 9, before: 2) == [1, 9, 2]
 expect place([1, 2], 1, before: each(1, 9)) is none
+
+expect combine([5, 1], [4, 2]) == [5, 1, 4, 2]

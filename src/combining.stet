@@ -1,0 +1,35 @@
+// Combining two of a board's columns into one.
+import error
+import json { Json }
+import server/db { Tx }
+import server/http
+import server/row_ids { Id }
+import server/verbs { Verbs }
+import ./access { Admin, Columns }
+import ./cards
+import ./columns
+import ./finishing
+import ./ordering
+
+pub fn add_routes(edit router: http.Router<Text>) {
+  router.change("POST /boards/:board/columns/:column/combine", combine_columns)
+}
+
+data Combining is Json { into: Id<Columns> }
+
+// Moves the column's cards to the end of another, and removes it.
+fn combine_columns(admin: Admin, edit tx: Tx, column: Id<Columns>, combining: Combining) {
+  member = admin.member
+  error.check(combining.into != column, "A column can't be combined with itself.")
+  target = columns.find(edit tx, member, combining.into)
+  source = columns.find_removable(edit tx, member, column)
+  own = cards.in_order(edit tx, member, target)
+  incoming = cards.in_order(edit tx, member, source)
+
+  if target.is_finished {
+    finishing.set_finished(edit tx, member.see(edit tx, incoming), true)
+  }
+
+  cards.arrange(edit tx, member, target, ordering.combine(own, incoming))
+  tx.delete(admin.columns(), source)
+}
