@@ -19,6 +19,7 @@ import ./database
 import ./finishing
 import ./members
 import ./my_work
+import ./removal
 import ./task_routes
 
 fn add_routes(edit router: http.Router<Text>) {
@@ -32,6 +33,7 @@ fn add_routes(edit router: http.Router<Text>) {
   assignees.add_routes(edit router)
   my_work.add_routes(edit router)
   combining.add_routes(edit router)
+  removal.add_routes(edit router)
   router.health("/healthz", () => true)
 }
 

@@ -1,0 +1,64 @@
+// Decides what becomes of tasks that lose their card on one board.
+import sql { Row }
+import server/row_ids { Id }
+import ./access { Boards, Tasks }
+
+// `boards` are all that the task is on, starting with the one that has had it longest.
+pub data Whereabouts is Row { task: Id<Tasks>, home: Id<Boards>, boards: List<Id<Boards>> }
+
+// Returns the task's home once it's off the board `leaving`, or none if it's then on no board.
+fn Whereabouts.home_after(self, leaving: Id<Boards>) -> Id<Boards>? {
+  claim (result is none) == every board in @boards { board == leaving }
+  claim if result is some(home) { home != leaving and @boards.has(home) }
+  claim if @home != leaving and @boards.has(@home) { result == @home }
+
+  others = @boards.filter(board => board != leaving)
+  if others.has(@home) { @home } else { others.first() }
+}
+
+pub data NewHome { task: Id<Tasks>, board: Id<Boards> }
+pub data Plan { discarded: List<Id<Tasks>> = [], rehomed: List<NewHome> = [] }
+
+pub fn plan(tasks: [Whereabouts], leaving: Id<Boards>) -> Plan {
+  // A task is discarded if it's on no other board, and only then.
+  claim every id in result.discarded {
+    any entry in tasks { entry.task == id and not is_elsewhere(entry, leaving) }
+  }
+
+  claim every entry in tasks {
+    is_elsewhere(entry, leaving) or result.discarded.has(entry.task)
+  }
+
+  // Any other task whose home was this board gets a new one.
+  claim every entry in tasks {
+    if entry.home == leaving and is_elsewhere(entry, leaving) {
+      any new in result.rehomed { new.task == entry.task }
+    }
+  }
+
+  // A new home is a board that the task is still on, and no task moves from a home that it's on.
+  claim every new in result.rehomed {
+    any entry in tasks {
+      entry.task == new.task
+        and new.board != leaving
+        and entry.boards.has(new.board)
+        and (entry.home == leaving or not entry.boards.has(entry.home))
+    }
+  }
+
+  var decided = Plan {}
+  for entry in tasks {
+    match entry.home_after(leaving) {
+      none => decided.discarded.push(entry.task)
+      some(board) => if board != entry.home {
+        decided.rehomed.push(NewHome { task: entry.task, board })
+      }
+    }
+  }
+
+  decided
+}
+
+spec fn is_elsewhere(task: Whereabouts, leaving: Id<Boards>) -> Bool {
+  any board in task.boards { board != leaving }
+}

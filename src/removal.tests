@@ -1,0 +1,97 @@
+import tasks
+import server/scenarios
+import server/test_db
+import ./helpers { TestBoard, assign, assignee_ids, field, id_of, new_board, person, with_server }
+
+with scenarios
+
+// Returns three boards that one person runs.
+fn three_boards() -> (TestBoard, TestBoard, TestBoard) {
+  ann = person("ann")
+  (new_board(ann, "Europe"), new_board(ann, "Asia"), new_board(ann, "Africa"))
+}
+
+// This reads the table, since a task that's left on no board would get 404 just as a deleted one
+// does.
+fn stored_titles() -> List<Text> {
+  test_db.rows("select title from task order by id").filter_map(cells => cells[0])
+}
+
+fn TestBoard.home_of(self, task: Int) -> Int { @admin.get("/tasks/{task}").int_at("home_board_id") }
+
+test "deleting a board discards only the tasks that are on no other" {
+  with_server(() => {
+    (europe, asia, _) = three_boards()
+    _ = europe.add("local", europe.to_do)
+    _ = asia.add("first", asia.doing)
+    asia.share(europe.add("lent", europe.to_do), asia.doing)
+    europe.share(asia.add("borrowed", asia.doing), europe.doing)
+    asia.share(europe.add("finished", europe.done), asia.done)
+
+    expect europe.admin.delete(europe.path).status() == 204
+    expect europe.admin.get(europe.path).status() == 404
+    expect asia.picture() == "[] [first lent borrowed] [finished]"
+    expect stored_titles() == ["first", "lent", "borrowed", "finished"]
+  })
+}
+
+test "a task whose home is deleted moves to the board that has had it longest" {
+  with_server(() => {
+    (europe, asia, africa) = three_boards()
+    (a, b) = (europe.add("a", europe.to_do), europe.add("b", europe.to_do))
+    for board in [africa, asia] { board.share(a, board.to_do) }
+    for board in [asia, africa] { board.share(b, board.to_do) }
+    _ = africa.move(a, africa.doing)
+
+    expect europe.admin.delete(europe.path).status() == 204
+    expect asia.home_of(a) == africa.id and asia.home_of(b) == asia.id
+  })
+}
+
+test "deleting a board drops the assignees who saw a task only there" {
+  with_server(() => {
+    (europe, asia, _) = three_boards()
+    (bo, cy) = (person("bo"), person("cy"))
+    for newcomer in [bo, cy] { europe.admit(newcomer) }
+    asia.admit(cy)
+    task = asia.add("a", asia.to_do)
+    europe.share(task, europe.to_do)
+    assign(task, [bo, cy])
+
+    expect bo.delete(europe.path).status() == 403
+    expect europe.admin.delete(europe.path).status() == 204
+    expect assignee_ids(cy, task) == [id_of(cy)]
+    expect bo.get("/me/tasks").int_at("items.size") == 0
+  })
+}
+
+test "two boards that are deleted at once leave just the task that's on a third" {
+  with_server(() => {
+    (europe, asia, africa) = three_boards()
+    asia.share(europe.add("on two", europe.to_do), asia.to_do)
+    task = europe.add("on three", europe.to_do)
+    for board in [asia, africa] { board.share(task, board.to_do) }
+
+    paths = [europe.path, asia.path]
+    statuses =
+      simulate(only: [], () => tasks.map_index(2, i => asia.admin.delete(paths[i]).status()))
+    expect statuses == [204, 204]
+    expect stored_titles() == ["on three"] and africa.home_of(task) == africa.id
+  })
+}
+
+test "a task that's shared as its only board is deleted survives, unless the sharing is refused" {
+  with_server(() => {
+    (europe, asia, _) = three_boards()
+    body = field("task_id", europe.add("a", europe.to_do))
+    (sharing, deletion) = simulate(
+      only: [],
+      () => tasks.all(
+        () => asia.admin.post("{asia.path}/cards", body).status(),
+        () => europe.admin.delete(europe.path).status(),
+      ),
+    )
+    expect deletion == 204
+    expect "{sharing}: {asia.picture()}" is "201: [a] [] []" | "404: [] [] []"
+  })
+}
