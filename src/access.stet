@@ -295,6 +295,15 @@ pub fn Member.as_viewer(self, edit tx: Tx, task_id: Id<Tasks>) -> Viewer {
 
 pub fn Viewer.task(self) -> SeenTasks { SeenTasks { ids: [@task_id] } }
 
+pub fn Viewer.belongs_to_home(self, edit tx: Tx) -> Bool {
+  role = tx.one<BoardRole>("""
+    select membership.role
+    from {@task().tasks()} join {Memberships.rows()} on membership.board_id = task.home_board_id
+    where membership.account_id = {@account_id}
+    """)
+  role is not none
+}
+
 // Adds a task whose home is this board. It needs a card here before the transaction can commit.
 pub fn Member.create_task(
   self,

@@ -1,20 +1,53 @@
 // Removing things from boards. A task that's on another board lives on there.
+import error
 import server/db { Tx }
 import server/http
 import server/row_ids { Id }
 import server/verbs { Verbs }
-import ./access { Admin, Member, SeenTasks, Tasks }
+import ./access { Admin, Columns, Member, SeenTasks, Tasks, Viewer }
 import ./assignees
+import ./cards
+import ./columns
 import ./homes { NewHome, Whereabouts }
+import ./task_view
 
 pub fn add_routes(edit router: http.Router<Text>) {
   router.change("DELETE /boards/:board", delete_board)
+  router.change("DELETE /boards/:board/columns/:column", delete_column)
+  router.change("DELETE /boards/:board/cards/:task", remove_card)
+  router.change("DELETE /tasks/:task", delete_task)
 }
 
 fn delete_board(admin: Admin, edit tx: Tx) {
   ids = tx.all<Id<Tasks>>("select task_id from {admin.member.cards()}")
   take_off_board(edit tx, admin.member, ids)
   tx.must_change("delete from {admin.board()}")  // Its columns and memberships go with it.
+}
+
+fn delete_column(admin: Admin, edit tx: Tx, column: Id<Columns>) {
+  removed = columns.find_removable(edit tx, admin.member, column)
+  take_off_board(edit tx, admin.member, cards.in_order(edit tx, admin.member, removed))
+  tx.delete(admin.columns(), removed)
+}
+
+// This never discards the task, or two teams that each left it to the other would lose it.
+fn remove_card(member: Member, edit tx: Tx, task: Id<Tasks>) {
+  view = task_view.one(edit tx, member.as_viewer(edit tx, task))
+  if not view.is_on(member.board_id) { fail error.not_found() }
+  if view.cards.size == 1 {
+    fail error.conflict("The task is on no other board. Delete it instead.", code: "last_board")
+  }
+
+  take_off_board(edit tx, member, [task])
+}
+
+fn delete_task(viewer: Viewer, edit tx: Tx) {
+  if not viewer.belongs_to_home(edit tx) {
+    fail error.forbidden("Only the members of a task's home board may delete it.")
+  }
+
+  tx.must_change("delete from {viewer.task().cards()}")
+  tx.must_change("delete from {viewer.task().tasks()}")
 }
 
 // Removes these tasks' cards from the member's board. Those that are on no other are discarded. The

@@ -95,3 +95,55 @@ test "a task that's shared as its only board is deleted survives, unless the sha
     expect "{sharing}: {asia.picture()}" is "201: [a] [] []" | "404: [] [] []"
   })
 }
+
+test "removing a column discards only its tasks that are on no other board" {
+  with_server(() => {
+    (europe, asia, _) = three_boards()
+    bo = person("bo")
+    europe.admit(bo)
+    _ = europe.add("elsewhere", europe.to_do)
+    _ = europe.add("local", europe.doing)
+    lent = europe.add("lent", europe.doing)
+    asia.share(lent, asia.to_do)
+    assign(lent, [bo])
+
+    expect bo.delete(europe.column_path(europe.doing)).status() == 403
+    expect europe.admin.delete(europe.column_path(europe.doing)).status() == 204
+    expect europe.picture() == "[elsewhere] []" and stored_titles() == ["elsewhere", "lent"]
+    expect asia.home_of(lent) == asia.id and assignee_ids(asia.admin, lent).is_empty()
+
+    for needed in [europe.to_do, europe.done] {
+      expect europe.admin.delete(europe.column_path(needed)).status() == 409
+    }
+  })
+}
+
+test "when both of a task's boards drop its card at once, one has to keep it" {
+  with_server(() => {
+    (europe, asia, _) = three_boards()
+    task = europe.add("a", europe.to_do)
+    asia.share(task, asia.to_do)
+
+    paths = ["{europe.path}/cards/{task}", "{asia.path}/cards/{task}"]
+    statuses =
+      simulate(only: [], () => tasks.map_index(2, i => asia.admin.delete(paths[i]).status()))
+    expect statuses.sorted() == [204, 409]
+    expect asia.home_of(task) == if statuses[0] == 204 { asia.id } else { europe.id }
+  })
+}
+
+test "only the members of a task's home may delete it from every board" {
+  with_server(() => {
+    (europe, asia, africa) = three_boards()
+    bo = person("bo")
+    asia.admit(bo)
+    task = europe.add("a", europe.to_do)
+    for board in [asia, africa] { board.share(task, board.to_do) }
+    assign(task, [bo])
+    expect bo.delete("/tasks/{task}").status() == 403
+
+    expect europe.admin.delete("{europe.path}/cards/{task}").status() == 204
+    expect bo.delete("/tasks/{task}").status() == 204
+    expect africa.picture() == "[] [] []" and stored_titles().is_empty()
+  })
+}
