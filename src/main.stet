@@ -25,16 +25,21 @@ import ./task_routes
 fn add_routes(edit router: http.Router<Text>) {
   accounts.add_routes(edit router)
   boards.add_routes(edit router)
-  members.add_routes(edit router)
   columns.add_routes(edit router)
   task_routes.add_routes(edit router)
   cards.add_routes(edit router)
   finishing.add_routes(edit router)
   assignees.add_routes(edit router)
   my_work.add_routes(edit router)
-  combining.add_routes(edit router)
-  removal.add_routes(edit router)
   router.health("/healthz", () => true)
+
+  // These can touch every task of a full board, on all of its other boards too. That can take
+  // longer than the usual 30 s, and the board couldn't then be changed.
+  router.with(http.Options { time_limit: 5m }, group => {
+    members.add_routes(edit group)
+    combining.add_routes(edit group)
+    removal.add_routes(edit group)
+  })
 }
 
 // HOSTS lists the names that the server answers to, and DATABASE_URL names the database.

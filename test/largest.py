@@ -1,0 +1,101 @@
+#!/usr/bin/env python3
+"""Fills every quota, and then makes the heaviest requests and prints how long each took.
+
+The argument says how many of a full board's tasks are as large and as widely shared as a task can be.
+"""
+import os
+import subprocess
+import sys
+import time
+
+from service import add_person, call, running
+
+SHARED = int(sys.argv[1]) if len(sys.argv) > 1 else 500
+
+# Ann is account 2. Board 1 has 10,000 tasks, and the shared ones are on boards 2 to 20 too. Those
+# are assigned to Ann and 19 others, who are on no board past 3. Board b's columns are 1000 * b + 1
+# and so on, and its third is the finished one.
+FILL = f"""
+insert into account (name, role) select 'person ' || n, 'member' from generate_series(3, 1002) n;
+insert into board (name, created_by) select 'board ' || n, 2 from generate_series(1, 1000) n;
+insert into membership select id, 2, 'admin' from board;
+insert into membership select 1, n, 'member' from generate_series(3, 1001) n;
+insert into membership select b, n, 'member' from generate_series(2, 3) b, generate_series(4, 21) n;
+insert into board_column (id, board_id, name, is_finished, position)
+  select 1000 * b + n, b, 'column ' || n, n = 3, n
+  from generate_series(1, 1000) b, generate_series(1, 100) n where b <= 20 or n <= 3;
+insert into task (title, description, is_finished, home_board_id)
+  select repeat('🌍', 200), repeat('🌍', 5000 * (t <= {SHARED})::int), false, 1
+  from generate_series(1, 10000) t;
+insert into card (task_id, board_id, column_id, is_finished, position)
+  select t, b, 1000 * b + 1, false, t
+  from generate_series(1, 20) b, generate_series(1, 10000) t where b = 1 or t <= {SHARED}
+  order by b, t;
+insert into assignee select t, n from generate_series(1, {SHARED}) t, generate_series(2, 21) n;
+"""
+
+
+def sql(statements):
+    command = ["psql", os.environ["DATABASE_URL"], "-XAtq", "-v", "ON_ERROR_STOP=1", "-c", statements]
+    return subprocess.run(command, check=True, stdout=subprocess.PIPE, text=True).stdout.strip()
+
+
+def count(rows):
+    return int(sql(f"select count(*) from {rows}"))
+
+
+def expect(status, method, path, body=None):
+    started = time.monotonic()
+    got, reply = call(token, method, path, body)
+    print(f"{time.monotonic() - started:6.2f} s  {got} {method} {path}", flush=True)
+    assert got == status, reply
+    return reply
+
+
+def expect_quota(name, method, path, body=None):
+    reply = expect(409, method, path, body)
+    assert reply["code"] == "quota" and name in reply["error"], reply
+
+
+def listed_ids(path):
+    page = expect(200, "GET", path)
+    ids = [item["id"] for item in page["items"]]
+    while "next" in page:
+        _, page = call(token, "GET", f"{path}?after={page['next']}")
+        ids += [item["id"] for item in page["items"]]
+    return ids
+
+
+with running():
+    _, token = add_person("ann")
+    sql(FILL)
+
+    expect_quota("boards_per_creator", "POST", "/boards", {"name": "more"})
+    expect_quota("members_per_board", "PUT", "/boards/1/members/1002", {"role": "member"})
+    expect_quota("columns_per_board", "POST", "/boards/1/columns", {"name": "more"})
+    expect_quota("cards_per_board", "POST", "/boards/1/tasks", {"title": "more"})
+    expect_quota("boards_per_task", "POST", "/boards/21/cards", {"task_id": 1})
+    expect_quota("assignees_per_task", "PUT", "/tasks/1/assignees/22")
+    expect(200, "PUT", "/boards/1/members/1001", {"role": "admin"})
+    expect(200, "PUT", "/tasks/1/assignees/21")
+    longest = expect(201, "POST", "/boards/21/tasks", {"title": "🌍" * 200, "description": "🌍" * 5000})
+    expect(204, "DELETE", f"/tasks/{longest['id']}")
+
+    assert len(listed_ids("/boards")) == len(listed_ids("/boards/1/members")) == 1000
+    assert listed_ids("/me/tasks") == list(range(1, SHARED + 1))
+
+    expect(204, "DELETE", "/boards/3/columns/3001")
+    expect(200, "POST", "/tasks/10000/finish")
+    expect(200, "POST", "/boards/1/cards/10000/move", {"column_id": 1001, "before": 1})
+    expect(204, "POST", "/boards/1/columns/1100/move", {"before": 1001})
+    expect(204, "POST", "/boards/1/columns/1001/combine", {"into": 1002})
+    expect(204, "POST", "/boards/1/columns/1002/combine", {"into": 1003})
+    assert listed_ids("/boards/1/columns/1003/cards") == [10000, *range(1, 10000)]
+    assert count("card where not is_finished") == 0
+
+    expect(204, "DELETE", "/boards/1/members/3")
+    assert count("assignee") == 19 * SHARED
+    expect(204, "DELETE", "/boards/1/cards/1")
+    expect(204, "DELETE", "/boards/1")
+    expect(204, "DELETE", "/boards/2")
+    assert count("task") == count("task where home_board_id = 4") == count("assignee") == SHARED
