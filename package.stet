@@ -8,3 +8,7 @@ limits src/main.stet
   // One file says which rows a statement can reach. Plain SQL can reach any (stet doc POSTGRES).
   only src/access may use server/tables
   nobody may use db.unchecked
+
+  // Every other route takes one of src/access's callers, which wait for their turn.
+  only src/accounts may use http.SignedIn.admit, http.Staff.admit
+  only src/access may use owned.any_tenant

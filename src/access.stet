@@ -8,6 +8,7 @@ import sql { Row }
 import server/auth
 import server/db { Tx }
 import server/http { SignedIn, Staff }
+import server/owned
 import server/row
 import server/row_ids { Id }
 import server/tables
@@ -66,6 +67,33 @@ pub fn account_id(caller: SignedIn<Text>) -> Id<Accounts> {
   Id<Accounts>(caller.id.to_int() else panic("sign_in names each caller by their account's id"))
 }
 
+// ## Taking turns
+
+// The library locks a tenant, and the whole team is the only one.
+type Team {}
+Team is auth.TenantKind { name = "team" }
+
+// Waits for any other change to the boards, in any copy of the server, and holds off the rest until
+// the commit. So what a change reads after this is still true when it's saved. A query doesn't
+// wait.
+//
+// There's one lock for all boards, since a change only learns which it will reach by reading its
+// tasks. Serializable transactions don't suit shared tasks: in test/two_copies.py they deadlock,
+// and run out of retries.
+fn take_turn(edit tx: Tx) { tx.lock(owned.any_tenant<Team>("everyone")) }
+
+// Anyone who is signed in. Like each kind of caller below, they're admitted once it's their turn.
+pub check Colleague { account_id: Id<Accounts> }
+
+pub Colleague is verbs.Caller<Text> {
+  checks = []
+
+  fn admit(take by: SignedIn<Text>, _: (), edit tx: Tx) -> Colleague {
+    take_turn(edit tx)
+    Colleague { account_id: account_id(by) }
+  }
+}
+
 // ## Boards
 // A board isn't one of the library's tenants, since those never share a row and boards share tasks.
 
@@ -102,6 +130,7 @@ pub Member is verbs.Caller<Text> {
   checks = ["board member"]
 
   fn admit(take by: SignedIn<Text>, given: OnBoard, edit tx: Tx) -> Member {
+    take_turn(edit tx)
     find_member(edit tx, account_id(by), given.board)
   }
 }
@@ -120,6 +149,7 @@ pub Admin is verbs.Caller<Text> {
   checks = ["board member", "board admin"]
 
   fn admit(take by: SignedIn<Text>, given: OnBoard, edit tx: Tx) -> Admin {
+    take_turn(edit tx)
     find_member(edit tx, account_id(by), given.board).as_admin()
   }
 }
@@ -151,19 +181,19 @@ pub fn Member.end_membership(self, account: Id<Accounts>) -> sql.Statement {
   "delete from {Memberships.rows()} where board_id = {@board_id} and account_id = {account}"
 }
 
-pub fn boards_of(caller: SignedIn<Text>) -> sql.Rows<Boards> {
-  mine = Memberships.rows().where("account_id = {account_id(caller)}")
+pub fn boards_of(caller: Colleague) -> sql.Rows<Boards> {
+  mine = Memberships.rows().where("account_id = {caller.account_id}")
   Boards.rows().where("id in (select membership.board_id from {mine})").read_only()
 }
 
-pub fn count_boards_made_by(edit tx: Tx, caller: SignedIn<Text>) -> Int {
-  made = Boards.rows().where("created_by = {account_id(caller)}")
+pub fn count_boards_made_by(edit tx: Tx, caller: Colleague) -> Int {
+  made = Boards.rows().where("created_by = {caller.account_id}")
   row.required(tx.one<Int>("select count(*) from {made}"))
 }
 
 // Adds a board, with the caller as its first admin.
-pub fn create_board(edit tx: Tx, caller: SignedIn<Text>, name: Str) -> Admin {
-  creator = account_id(caller)
+pub fn create_board(edit tx: Tx, caller: Colleague, name: Str) -> Admin {
+  creator = caller.account_id
   board_id = row.required(tx.execute_one<Id<Boards>>("""
     insert into {Boards.rows()} (name, created_by) values ({name}, {creator}) returning id
     """))
@@ -232,8 +262,8 @@ fn see_as(edit tx: Tx, account: Id<Accounts>, take ids: List<Id<Tasks>>) -> Seen
   SeenTasks { ids }
 }
 
-pub fn see(edit tx: Tx, caller: SignedIn<Text>, take ids: List<Id<Tasks>>) -> SeenTasks {
-  see_as(edit tx, account_id(caller), ids)
+pub fn see(edit tx: Tx, caller: Colleague, take ids: List<Id<Tasks>>) -> SeenTasks {
+  see_as(edit tx, caller.account_id, ids)
 }
 
 pub fn Member.see(self, edit tx: Tx, take ids: List<Id<Tasks>>) -> SeenTasks {
@@ -280,6 +310,7 @@ pub Viewer is verbs.Caller<Text> {
   checks = ["member of one of the task's boards"]
 
   fn admit(take by: SignedIn<Text>, given: OfTask, edit tx: Tx) -> Viewer {
+    take_turn(edit tx)
     find_viewer(edit tx, account_id(by), given.task)
   }
 }
@@ -347,7 +378,7 @@ pub fn Member.cards_assigned_to(self, account: Id<Accounts>) -> sql.Rows<Cards> 
   @cards().where("task_id in (select assignee.task_id from {theirs})").read_only()
 }
 
-pub fn tasks_assigned_to(caller: SignedIn<Text>) -> sql.Rows<Tasks> {
-  mine = Assignees.rows().where("account_id = {account_id(caller)}")
+pub fn tasks_assigned_to(caller: Colleague) -> sql.Rows<Tasks> {
+  mine = Assignees.rows().where("account_id = {caller.account_id}")
   Tasks.rows().where("id in (select assignee.task_id from {mine})").read_only()
 }

@@ -2,16 +2,16 @@
 import json { Json }
 import sql { Row }
 import server/db { Page, Tx }
-import server/http { Created, SignedIn }
+import server/http { Created }
 import server/row
 import server/row_ids { Id }
 import server/verbs { Verbs }
-import ./access { Admin, BoardRole, Boards, Member }
+import ./access { Admin, BoardRole, Boards, Colleague, Member }
 import ./columns { Column }
 import ./sizes { Name, Paging, Quota }
 
 pub fn add_routes(edit router: http.Router<Text>) {
-  router.read("GET /boards", list_boards)
+  router.query("GET /boards", list_boards)
   router.change("POST /boards", add_board)
   router.query("GET /boards/:board", show_board)
   router.change("PATCH /boards/:board", rename_board)
@@ -19,8 +19,8 @@ pub fn add_routes(edit router: http.Router<Text>) {
 
 data Board is Json, Row { id: Id<Boards>, name: Text }
 
-fn list_boards(caller: SignedIn<Text>, paging: Paging) -> Page<Board> {
-  db.page<Board>(access.boards_of(caller), "id", paging.page())
+fn list_boards(caller: Colleague, edit tx: Tx, paging: Paging) -> Page<Board> {
+  tx.page<Board>(access.boards_of(caller), "id", paging.page())
 }
 
 data BoardView is Json { id: Id<Boards>, name: Text, my_role: BoardRole, columns: List<Column> }
@@ -37,7 +37,7 @@ fn show_board(member: Member, edit tx: Tx) -> BoardView {
 
 data Naming is Json { name: Name }
 
-fn add_board(caller: SignedIn<Text>, edit tx: Tx, new: Naming) -> Created<BoardView> {
+fn add_board(caller: Colleague, edit tx: Tx, new: Naming) -> Created<BoardView> {
   Quota.boards_per_creator.check_room(access.count_boards_made_by(edit tx, caller))
   admin = access.create_board(edit tx, caller, new.name)
   columns.add_starting_columns(edit tx, admin)

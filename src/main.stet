@@ -8,6 +8,7 @@ import system
 import server/config
 import server/db { Db, Tx }
 import server/http
+import server/tables
 import ./access { Role }
 import ./accounts
 import ./assignees
@@ -21,6 +22,9 @@ import ./members
 import ./my_work
 import ./removal
 import ./task_routes
+
+// No change reaches a board, or anything on one, until it has waited for its turn.
+claim before tables.Shared.rows() inside db.change, db.snapshot { db.Tx.lock returned _ }
 
 fn add_routes(edit router: http.Router<Text>) {
   accounts.add_routes(edit router)
@@ -57,9 +61,8 @@ fn main() {
   // Check the settings first, since a migration can't be undone.
   http_config.validate(host)
 
-  // Transactions behave as if they ran one at a time, across all copies of the server. So what a
-  // handler has checked is still true when it commits.
-  var opened = db.open_from_settings(db.all_serializable())
+  // This level is enough because changes run one at a time (see access.take_turn).
+  var opened = db.open_from_settings(db.all_read_committed())
   opened.migrate<database.Migrations>()
 
   // Up to four cores serve requests. They share what's created above, and the database's

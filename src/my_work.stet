@@ -1,10 +1,10 @@
 // One list of the caller's work, across all of their boards.
 import sql { Row }
 import server/db { Page, Tx }
-import server/http { SignedIn }
+import server/http
 import server/row_ids { Id }
 import server/verbs { Verbs }
-import ./access { Tasks }
+import ./access { Colleague, Tasks }
 import ./sizes { Paging }
 import ./task_view { TaskView }
 
@@ -13,12 +13,7 @@ pub fn add_routes(edit router: http.Router<Text>) { router.query("GET /me/tasks"
 data Filter is http.Query { is_finished: Bool? = none }
 data Entry is Row { id: Id<Tasks> }
 
-fn list_my_tasks(
-  caller: SignedIn<Text>,
-  edit tx: Tx,
-  filter: Filter,
-  paging: Paging,
-) -> Page<TaskView> {
+fn list_my_tasks(caller: Colleague, edit tx: Tx, filter: Filter, paging: Paging) -> Page<TaskView> {
   var mine = access.tasks_assigned_to(caller)
   if filter.is_finished is some(wanted) { mine = mine.where("is_finished = {wanted}") }
   entries = tx.page<Entry>(mine, "id", paging.page())
