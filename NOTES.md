@@ -17,3 +17,17 @@ SPEC.md is silent on these. Each says what the service does for now.
 5. Nobody is assigned to a task that they can't see, and nobody is dropped from one that they still can.
 6. My list has each task that's assigned to me, once, however many boards it's on.
 7. Only a board's members see or rearrange it, and only the members of a task's boards see or change the task.
+
+## Other rules
+- A board's last admin can't leave or step down.
+- Staff manage accounts, and see only the boards that they belong to. An admin may add anyone to a board without asking them.
+- A task's viewers see the ids of all of its boards and columns, but not the names of those that they don't belong to.
+- With no `column_id`, a new or shared task goes last in the first open column, or in the finished one if it's finished. A task that's made in the finished column starts finished.
+- Sharing never finishes or reopens a task, so a column of the wrong kind gets 409.
+- A finished task goes last in each other board's finished column. Tasks that are finished together keep the order that they had on each board.
+- Finishing a finished task, or reopening an open one, moves nothing.
+- An assignee who was dropped isn't assigned again if they regain access.
+- A column that's rearranged between two of its pages may show a card twice, or miss one.
+- A repeat of a request that deleted a board or a task gets 404, even under its idempotency key.
+- A name has 1 to 100 characters, a title 1 to 200, and a description up to 5,000.
+- A person may have made 1,000 of the existing boards. A board may have 1,000 members, 100 columns and 10,000 cards, including finished ones. A task may have 20 boards and 20 assignees. One more gets 409 with the code `quota`.

@@ -1,3 +1,91 @@
 # Tasks on Several Boards
 
-An HTTP service on Postgres, where one task can be on several teams' boards.
+An HTTP service on Postgres, where one task can be on several teams' boards. Each board has its own columns, order and members. Finishing a task on one board finishes it on all of them, and removing a column or a board discards only the tasks that are on no other.
+
+## Running it
+
+It needs Postgres 14 or later, and creates its tables when it starts. Any number of copies can share the database.
+
+    stet build
+    export ADMIN_TOKEN=$(openssl rand -hex 16)
+    DATABASE_URL=postgres://user:password@localhost/tasks tmp/main &
+
+It listens on 127.0.0.1:8080, unless you set `HOST` and `PORT`. This session starts from an empty database:
+
+    api() { curl -s -H "Authorization: Bearer $TOKEN" -X "$1" "127.0.0.1:8080$2" ${3:+--json "$3"}; echo; }
+
+    TOKEN=$ADMIN_TOKEN
+    api POST /accounts '{"name": "Ann", "role": "member"}'
+    TOKEN=$(api POST /accounts/2/token | cut -d'"' -f4)
+
+    api POST /boards '{"name": "Europe"}'               # board 1, with columns 1 to 3
+    api POST /boards '{"name": "Asia"}'                 # board 2, with columns 4 to 6
+    api POST /boards/1/tasks '{"title": "Translate the manual"}'
+    api POST /boards/2/cards '{"task_id": 1}'           # Share it with Asia.
+    api PUT /tasks/1/assignees/2
+    api POST /boards/1/cards/1/move '{"column_id": 3}'  # Finish it in Europe,
+    api GET /boards/2/columns/6/cards                   # and it's finished in Asia.
+    api DELETE /boards/1
+    api GET /me/tasks                                   # Its home is now Asia.
+
+The last reply is:
+
+    {"items":[{"id":1,"title":"Translate the manual","description":"","is_finished":true,"home_board_id":2,"cards":[{"board_id":2,"column_id":6}],"assignee_ids":[2]}]}
+
+## Routes
+
+A *card* is a task's place on one board. A task's *viewers* are the members of all of its boards. `?` marks a field that may be left out.
+
+| Route | Body | Who | What it does |
+|-|-|-|-|
+| `POST /accounts` | `name`, `role` | Staff | Adds a `member` or a `staff` account |
+| `POST /accounts/:id/token` | | Staff | Issues a bearer token, which ends the last one |
+| `GET /me`, `GET /accounts` | | Signed in | Shows you, or lists everyone |
+| `GET /me/tasks` | | Signed in | Lists your work, oldest first. `?is_finished=` filters it |
+| `GET /boards` | | Signed in | Lists your boards |
+| `POST /boards` | `name` | Signed in | Makes a board with To do, Doing and Done, and you as its admin |
+| `GET /boards/:board` | | Member | Shows it, with its columns in order |
+| `PATCH /boards/:board` | `name` | Admin | Renames it |
+| `DELETE /boards/:board` | | Admin | Deletes it, and the tasks that are on no other board |
+| `GET /boards/:board/members` | | Member | Lists its members |
+| `PUT /boards/:board/members/:account` | `role` | Admin | Makes someone a `member` or an `admin` |
+| `DELETE /boards/:board/members/:account` | | Admin, or that member | Removes them |
+| `POST /boards/:board/columns` | `name` | Admin | Adds an open column at the end |
+| `PATCH /boards/:board/columns/:column` | `name` | Admin | Renames it |
+| `POST /boards/:board/columns/:column/move` | `before?` | Admin | Puts it ahead of another column, or last |
+| `POST /boards/:board/columns/:column/combine` | `into` | Admin | Puts its cards after another column's, and removes it |
+| `DELETE /boards/:board/columns/:column` | | Admin | Deletes it, and its tasks that are on no other board |
+| `GET /boards/:board/columns/:column/cards` | | Member | Lists its tasks in order |
+| `POST /boards/:board/tasks` | `title`, `description?`, `column_id?` | Member | Adds a task |
+| `POST /boards/:board/cards` | `task_id`, `column_id?` | Member and viewer | Shares a task with this board |
+| `POST /boards/:board/cards/:task/move` | `column_id`, `before?` | Member | Puts it ahead of another task, or last. This may finish or reopen it |
+| `DELETE /boards/:board/cards/:task` | | Member | Takes it off this board, unless that's its last |
+| `GET /tasks/:task` | | Viewer | Shows it |
+| `PATCH /tasks/:task` | `title?`, `description?` | Viewer | Rewords it |
+| `POST /tasks/:task/finish`, `/reopen` | | Viewer | Finishes or reopens it on every board |
+| `PUT`, `DELETE /tasks/:task/assignees/:account` | | Viewer | Assigns or unassigns one of its viewers |
+| `DELETE /tasks/:task` | | Member of its home | Deletes it from every board |
+| `GET /healthz` | | Anyone | Says whether the server is ready |
+
+A list has up to 200 `items`, or fewer with `?limit=`. If there are more, pass its `next` as `?after=`. A refusal has an `error`, and often a `code`. What you may not see gets 404. A change that's sent again with the same `idempotency-key` header is only made once. NOTES.md has the quotas and the finer rules.
+
+Changes run one at a time, across all boards. That allowed about 400 a second on four cores with a local database. The heaviest change, which finishes 10,000 tasks that are each on 20 boards, took about 20 s, and other changes wait for it.
+
+## What's proved, checked and tested
+
+**Proved:**
+- The order that's worked out for two combined columns has all the cards of each, in the order that they had.
+- The order that's worked out for a move has the card or column once, where it was asked for, and the rest as they were.
+- The plan for deleting a board or a column discards exactly the tasks that were found to be on no other board. Each other task that loses its home gets a new one among its remaining boards.
+- No change reads or writes a board before it has waited for its turn.
+
+The SQL that finds those cards and tasks, and that saves the orders and plans, is only tested.
+
+**Checked by the database at every commit:**
+- A task is on a board at most once, and its home is a board that it's on.
+- A task is in the finished column of all of its boards, or of none.
+- No task is discarded while it has a card, and none is left without one.
+- Every assignee belongs to one of the task's boards.
+- Every board has an admin, one finished column and an open one.
+
+**Only tested:** who may see and change what, which board becomes the new home, where finished and reopened cards land, that an assignee who still has access is kept, each person's list, and the quotas. The tests compare the server with a plain model, try each route as an outsider, race requests, inject crashes, and run the built program at full size.

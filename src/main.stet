@@ -1,5 +1,16 @@
 // A task service on Postgres, where one task can be on several boards. Any number of copies can
 // share the database. database.stet has the tables, and access.stet says who may reach which rows.
+//
+// What must never happen, and what stops it:
+// - A task is on a board twice. The unique key once_per_board refuses that.
+// - A task is finished on only some boards. Foreign keys tie each card to its task and its column.
+// - A task that's on another board is discarded, or is left with no home. homes.plan is proved not
+//   to do that, and foreign keys tie a task to its cards and its home.
+// - Combining columns loses or reorders cards. ordering.combine is proved not to.
+// - An assignee can't see their task. The rule assignee_sees_task refuses that.
+// - Someone's list misses or repeats a task. main.tests compares it with a model.
+// - An outsider sees or changes a board or a task. A statement can only name a table through
+//   access.stet, but a new function there could allow it. So access.tests tries each route.
 
 import cores
 import keys
