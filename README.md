@@ -69,7 +69,7 @@ A *card* is a task's place on one board. A task's *viewers* are the members of a
 
 A list has up to 200 `items`, or fewer with `?limit=`. If there are more, pass its `next` as `?after=`. A refusal has an `error`, and often a `code`. What you may not see gets 404. A change that's sent again with the same `idempotency-key` header is only made once. NOTES.md has the quotas and the finer rules.
 
-Changes run one at a time, across all boards. That allowed about 400 a second on four cores with a local database. The heaviest change, which finishes 10,000 tasks that are each on 20 boards, took about 20 s, and other changes wait for it.
+Changes run one at a time, across all boards. That allowed about 400 a second on four cores with a local database. The heaviest changes, which finish or remove 10,000 tasks that are each on 20 boards, took 3 to 11 s. Other changes wait for those, and so do reads once the waiting changes hold every connection.
 
 ## What's proved, checked and tested
 
