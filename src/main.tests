@@ -1,176 +1,107 @@
-// Takes random steps on the server and on model.tests, and compares the two after each.
-import json { Json }
+// Sends random requests from four people to the server and to model.tests, and compares the two
+// after each.
 import random
-import server/scenarios { Reply, TestClient }
-import server/test_db
-import ./helpers { TestBoard, id_of, new_board, person, texts, with_server }
-import ./model { Column, Model }
-
-with scenarios
-
-// One admin runs every board, and the guests come and go.
-type World {
-  rng: random.Rng,
-  admin: TestClient,
-  guests: Map<Int, TestClient>,
-  boards: Map<Int, TestBoard> = Map(),
-  model: Model = Model {},
-}
+import server/scenarios
+import ./helpers { with_server }
+import ./mirror { Mirror, people, picture_of }
+import ./model { Action, Model, Request, BoardRole }
 
 // Steps that build are likelier than those that remove, so that boards fill up.
-table Step         | weight: Int {
-  add_task         | 5
-  share            | 8
-  move             | 5
-  finish_or_reopen | 3
-  assign           | 6
-  join             | 3
-  leave            | 1
-  add_column       | 2
-  move_column      | 1
-  combine          | 2
-  remove_card      | 2
-  remove_column    | 1
-  replace_board    | 1
+table Step      | weight: Int {
+  show_board    | 1
+  delete_board  | 1
+  set_member    | 5
+  remove_member | 2
+  add_column    | 2
+  move_column   | 2
+  combine       | 3
+  remove_column | 2
+  add_task      | 6
+  share         | 12
+  move_card     | 6
+  remove_card   | 2
+  show_task     | 1
+  finish        | 2
+  reopen        | 2
+  assign        | 8
 }
 
-fn World.pick<T: Copy + Owned>(edit self, choices: [T]) -> T? { copy try @rng.choice(choices) }
+type Chooser { rng: random.Rng }
 
-fn World.add_board(edit self) {
-  board = new_board(@admin, "Region")
-  for id in [board.to_do, board.doing, board.done] {
-    @model.columns.push(Column { id, board: board.id, is_finished: id == board.done })
-  }
-
-  @boards[board.id] = board
+fn Chooser.pick<T: Copy + Owned>(edit self, choices: [T]) -> T {
+  @rng.choice(choices) else panic("there's nothing to choose from")
 }
 
-// Expects the reply to be a success if the step is allowed, and otherwise to have this status.
-fn expect_outcome(reply: Reply, is_allowed: Bool, refusal: Int = 409) {
-  if is_allowed {
-    expect reply.status() is 200 | 201 | 204
-  } else {
-    expect reply.status() == refusal
-  }
+// Picks an id that suits the request, but now and then any of them, which is likely to be refused.
+fn Chooser.mostly(edit self, all: [Int], suits: fn(Int) -> Bool) -> Int {
+  suitable = all.filter(suits)
+  if suitable.is_empty() or @rng.chance(0.1) { @pick(all) } else { @pick(suitable) }
 }
 
-fn World.take_step(edit self, step: Step) {
-  column = @pick(@model.columns) else panic("every board has columns")
-  board = @boards[column.board]
-  siblings = @model.columns.filter(other => other.board == board.id and other.id != column.id)
-  is_removable = not column.is_finished and siblings.any(other => not other.is_finished)
-  guest = @pick(@guests.keys()) else panic("there are two guests")
-  task = @pick(@model.tasks.keys()) else return @model.add_card(board.add("t", column.id), column)
-  is_on_board = @model.tasks[task].boards.has(board.id)
+fn Chooser.request(edit self, model: Model) -> Request {
+  if model.boards().size < 3 { return Request { caller: @pick(people), action: :add_board } }
+
+  steps = Step.all.flat_map(step => List.filled(step.weight, step))
+  step: Step = if model.tasks.is_empty() { :add_task } else { @pick(steps) }
+  board = @pick(model.boards())
+  caller = @mostly(people, person => model.belongs(person, board))
+  Request { caller, action: @action(model, step, caller, board) }
+}
+
+fn Chooser.action(edit self, model: Model, step: Step, caller: Int, board: Int) -> Action {
+  columns = model.columns.map(column => column.id)
+  own = model.columns_of(board)
+  column = @mostly(columns, id => own.any(other => other.id == id))
+  sibling = @mostly(columns, id => id != column and own.any(other => other.id == id))
+
+  // These include the tasks that have been deleted, and one that's yet to be made.
+  tasks = List.filled_by(model.last_task + 1, index => index + 1)
+  here = @mostly(tasks, id => model.is_on(id, board))
+  elsewhere = @mostly(tasks, id => model.sees(caller, id) and not model.is_on(id, board))
+  neighbor = @mostly(tasks, id => own.any(other => other.id == column and other.cards.has(id)))
 
   match step {
-    :add_task => @model.add_card(board.add("t", column.id), column)
-    :share => {
-      fits = not is_on_board and @model.tasks[task].is_finished == column.is_finished
-      body = json.object().put("task_id", task).put("column_id", column.id).finish()
-      expect_outcome(@admin.post("{board.path}/cards", body), fits)
-      if fits { @model.add_card(task, column) }
-    }
-    :move => {
-      before = @pick(column.cards.filter(card => card != task))
-      expect_outcome(board.move(task, column.id, before), is_on_board, refusal: 404)
-      if is_on_board { @model.move(task, column, before) }
-    }
-    :finish_or_reopen => {
-      action = if column.is_finished { "finish" } else { "reopen" }
-      expect @admin.post("/tasks/{task}/{action}", "").status() == 200
-      @model.set_finished(task, column.is_finished)
-    }
-    :assign => {
-      expect_outcome(@admin.put("/tasks/{task}/assignees/{guest}", ""), @model.sees(guest, task))
-      if @model.sees(guest, task) { @model.tasks[task].assignees.add(guest) }
-    }
-    :join => {
-      board.admit(@guests[guest])
-      @model.memberships.add((board.id, guest))
-    }
-    :leave => {
-      is_member = @model.memberships.has((board.id, guest))
-      expect_outcome(@admin.delete("{board.path}/members/{guest}"), is_member, refusal: 404)
-      @model.remove_member(board.id, guest)
-    }
-    :add_column => {
-      id = @admin.post("{board.path}/columns", `{"name":"More"}`).int_at("id")
-      @model.columns.push(Column { id, board: board.id, is_finished: false })
-    }
-    :move_column => {
-      expect @admin.post("{board.column_path(column.id)}/move", `{}`).status() == 204
-      @model.move_column_last(column)
-    }
-    :combine => {
-      target = @pick(siblings) else panic("every board has two columns")
-      expect_outcome(board.combine(column.id, into: target.id), is_removable)
-      if is_removable { @model.combine(column, target) }
-    }
-    :remove_card => {
-      may_go = is_on_board and @model.tasks[task].boards.size > 1
-      refusal = if is_on_board { 409 } else { 404 }
-      expect_outcome(@admin.delete("{board.path}/cards/{task}"), may_go, refusal)
-      if may_go { @model.remove_card(task, board.id) }
-    }
-    :remove_column => {
-      expect_outcome(@admin.delete(board.column_path(column.id)), is_removable)
-      if is_removable { @model.remove_column(column) }
-    }
-    :replace_board => {
-      expect @admin.delete(board.path).status() == 204
-      for removed in siblings + [column] { @model.remove_column(removed) }
-      @add_board()
-    }
+    :show_board => :on_board(board, :show)
+    :delete_board => :on_board(board, :delete)
+    :set_member => :on_board(board, :set_member(@pick(people), @pick(BoardRole.all)))
+    :remove_member =>
+      :on_board(board, :remove_member(@mostly(people, id => model.belongs(id, board))))
+    :add_column => :on_board(board, :add_column)
+    :move_column => :on_board(board, :move_column(column))
+    :combine => :on_board(board, :combine(column, sibling))
+    :remove_column => :on_board(board, :remove_column(column))
+    :add_task => :on_board(board, :add_task(column))
+    :share => :on_board(board, :share(elsewhere, column))
+    :move_card => :on_board(board, :move_card(here, column, @or_none(neighbor)))
+    :remove_card => :on_board(board, :remove_card(here))
+    :show_task => :on_task(here, :show)
+    :finish => :on_task(here, :finish)
+    :reopen => :on_task(here, :reopen)
+    :assign => :on_task(here, :assign(@mostly(people, id => model.sees(id, here))))
   }
 }
 
-data ListedCard is Json { board_id: Int }
-
-data ListedTask is Json {
-  id: Int,
-  is_finished: Bool,
-  home_board_id: Int,
-  cards: List<ListedCard>,
-  assignee_ids: List<Int>,
+fn Chooser.or_none(edit self, id: Int) -> Int? {
+  if @rng.chance(0.3) { none } else { id }
 }
 
-fn World.expect_tasks(self, reply: Reply, ids: [Int]) {
-  listed = json.decode<List<ListedTask>>(reply.json_at("items"))
-  expect listed.map(task => task.id) == ids
-  for task in listed {
-    expected = @model.tasks[task.id]
-    expect task.is_finished == expected.is_finished
-    expect task.cards.map(card => card.board_id) == expected.boards
-    expect task.home_board_id == expected.boards[0]
-    expect task.assignee_ids == expected.assignees.keys().sorted()
-  }
+fn random_requests(seed: Int) -> List<Request> {
+  var chooser = Chooser { rng: random.new(seed) }, model = Model {}
+  List.filled_by(250, _ => {
+    request = chooser.request(model)
+    _ = model.answer(request)
+    request
+  })
 }
 
-fn World.expect_agreement(self) {
-  for column in @model.columns {
-    @expect_tasks(@admin.get("/boards/{column.board}/columns/{column.id}/cards"), column.cards)
-  }
-
-  ids = @model.tasks.keys()
-  for guest, client in @guests {
-    @expect_tasks(client.get("/me/tasks"), ids.filter(id => @model.tasks[id].assignees.has(guest)))
-  }
-
-  expect test_db.rows("select id from task").size == ids.size
-}
-
-test "the server agrees with plain lists" {
+test "the server agrees with plain lists" with scenarios {
   set_time_limit(10m)
-  seed = each(1..=6)
-  steps = Step.all.flat_map(step => List.filled(step.weight, step))
+  requests = random_requests(each(1..=6))
   with_server(() => {
-    guests = Map.of([person("bo"), person("cy")], guest => (id_of(guest), guest))
-    var world = World { rng: random.new(seed), admin: person("ann"), guests }
-    for _ in 0..3 { world.add_board() }
-    for _ in 0..150 {
-      world.take_step(world.pick(steps) else panic("there are steps"))
-      world.expect_agreement()
+    var mirror = Mirror()
+    for request in requests {
+      mirror.step(request)
+      expect (request, mirror.server_picture()) == (request, picture_of(mirror.model))
     }
   })
 }

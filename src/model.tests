@@ -1,25 +1,225 @@
-// The service as plain lists, written from SPEC.md and NOTES.md. It calls none of the real code.
+// The service as plain lists, written from SPEC.md, README.md and NOTES.md. It calls none of the
+// real code. People, boards, columns and tasks are all named by their ids.
+import json { Json }
+
+// ## Requests
+
+pub type BoardRole = member | admin
+pub BoardRole is Json
+
+pub type Action =
+  | add_board
+  | on_board(board: Int, action: BoardAction)
+  | on_task(task: Int, action: TaskAction)
+
+pub type BoardAction =
+  | show
+  | delete
+  | set_member(person: Int, role: BoardRole)
+  | remove_member(person: Int)
+  | add_column
+  | move_column(column: Int)
+  | combine(column: Int, into: Int)
+  | remove_column(column: Int)
+  | add_task(column: Int)
+  | share(task: Int, column: Int)
+  | move_card(task: Int, column: Int, before: Int?)
+  | remove_card(task: Int)
+
+pub type TaskAction = show | finish | reopen | assign(person: Int)
+
+pub data Request { caller: Int, action: Action }
+
+data Refusal { status: Int }
+
+fn refuse_unless(is_allowed: Bool, status: Int) {
+  if not is_allowed { fail Refusal { status } }
+}
+
+// ## The state
 
 pub data Column { id: Int, board: Int, is_finished: Bool, cards: List<Int> = [] }
 
 // `boards` are in the order that the task came to them, so the first is its home.
 pub data Task { is_finished: Bool, boards: List<Int> = [], assignees: Set<Int> = Set() }
 
+// Each kind of id counts up from 1, as it does in a new database.
 pub data Model {
   columns: List<Column> = [],
   tasks: Map<Int, Task> = Map(),
-  memberships: Set<(Int, Int)> = Set(),  // Each is a board and a person.
+  roles: Map<(Int, Int), BoardRole> = Map(),  // Each key is a board and a person.
+  last_board: Int = 0,
+  last_column: Int = 0,
+  last_task: Int = 0,
 }
 
-pub fn Model.index_of(self, column: Int) -> Int {
+pub fn Model.boards(self) -> List<Int> {
+  Set.of(@columns.map(column => column.board)).keys().sorted()
+}
+
+pub fn Model.columns_of(self, board: Int) -> List<Column> {
+  @columns.filter(column => column.board == board)
+}
+
+pub fn Model.belongs(self, person: Int, board: Int) -> Bool { @roles.has((board, person)) }
+
+pub fn Model.sees(self, person: Int, task: Int) -> Bool {
+  @tasks.get(task) is some(found) and found.boards.any(board => @belongs(person, board))
+}
+
+// ## Who may do what
+
+// Carries out the request and returns its status. One that's refused changes nothing.
+pub fn Model.answer(edit self, request: Request) -> Int {
+  var next = copy self
+  status = next.carry_out(request) catch refusal { return refusal.status }
+  self = next
+  status
+}
+
+fn Model.carry_out(edit self, request: Request) -> Int {
+  match request.action {
+    :add_board => {
+      @last_board += 1
+      @roles[(@last_board, request.caller)] = :admin
+      for is_finished in [false, false, true] { @add_column(@last_board, is_finished) }
+      201
+    }
+    :on_board(board, action) => {
+      refuse_unless(@belongs(request.caller, board), 404)
+      is_admin = @roles[(board, request.caller)] == :admin
+      refuse_unless(is_admin or not action.needs_admin(request.caller), 403)
+      @act_on_board(request.caller, board, action)
+    }
+    :on_task(task, action) => {
+      refuse_unless(@sees(request.caller, task), 404)
+      @act_on_task(task, action)
+    }
+  }
+}
+
+fn BoardAction.needs_admin(self, caller: Int) -> Bool {
+  match self {
+    :show | :add_task(_) | :share(_, _) | :move_card(_, _, _) | :remove_card(_) => false
+    :remove_member(person) => person != caller
+    :delete | :set_member(_, _) => true
+    :add_column | :move_column(_) | :combine(_, _) | :remove_column(_) => true
+  }
+}
+
+fn Model.act_on_board(edit self, caller: Int, board: Int, action: BoardAction) -> Int {
+  match action {
+    :show => 200
+    :delete => {
+      for column in @columns_of(board) { @remove_column(column) }
+      @roles.retain((key, _) => key.0 != board)
+      204
+    }
+    :set_member(person, role) => {
+      @roles[(board, person)] = role
+      refuse_unless(@has_admin(board), 409)
+      200
+    }
+    :remove_member(person) => {
+      refuse_unless(@belongs(person, board), 404)
+      @roles.retain((key, _) => key != (board, person))
+      refuse_unless(@has_admin(board), 409)
+      @drop_assignees_without_access()
+      204
+    }
+    :add_column => {
+      @add_column(board, is_finished: false)
+      201
+    }
+    :move_column(column) => {
+      @move_column_last(@column(board, column))
+      204
+    }
+    :combine(column, into) => {
+      refuse_unless(column != into, 400)
+      target = @column(board, into)
+      @combine(@removable_column(board, column), target)
+      204
+    }
+    :remove_column(column) => {
+      @remove_column(@removable_column(board, column))
+      204
+    }
+    :add_task(column) => {
+      @last_task += 1
+      @add_card(@last_task, @column(board, column))
+      201
+    }
+    :share(task, column) => {
+      refuse_unless(@sees(caller, task), 404)
+      refuse_unless(not @is_on(task, board), 409)
+      target = @column(board, column)
+      refuse_unless(target.is_finished == @tasks[task].is_finished, 409)
+      @add_card(task, target)
+      201
+    }
+    :move_card(task, column, before) => {
+      refuse_unless(@is_on(task, board), 404)
+      target = @column(board, column)
+      if before is some(next) { refuse_unless(next != task and target.cards.has(next), 400) }
+      @move_card(task, target, before)
+      200
+    }
+    :remove_card(task) => {
+      refuse_unless(@is_on(task, board), 404)
+      refuse_unless(@tasks[task].boards.size > 1, 409)
+      @remove_card(task, board)
+      204
+    }
+  }
+}
+
+fn Model.act_on_task(edit self, task: Int, action: TaskAction) -> Int {
+  match action {
+    :show => 200
+    :finish | :reopen => {
+      @set_finished(task, action is :finish)
+      200
+    }
+    :assign(person) => {
+      refuse_unless(@sees(person, task), 409)
+      @tasks[task].assignees.add(person)
+      200
+    }
+  }
+}
+
+fn Model.has_admin(self, board: Int) -> Bool {
+  @roles.any((key, role) => key.0 == board and role == :admin)
+}
+
+pub fn Model.is_on(self, task: Int, board: Int) -> Bool {
+  @tasks.get(task) is some(found) and found.boards.has(board)
+}
+
+fn Model.column(self, board: Int, id: Int) -> Column {
+  copy @columns_of(board).first_where(column => column.id == id) else fail Refusal { status: 404 }
+}
+
+fn Model.removable_column(self, board: Int, id: Int) -> Column {
+  column = @column(board, id)
+  others = @columns_of(board).filter(other => other.id != id)
+  refuse_unless(not column.is_finished and others.any(other => not other.is_finished), 409)
+  column
+}
+
+// ## What each change does
+
+fn Model.index_of(self, column: Int) -> Int {
   @columns.find_where(other => other.id == column) else panic("there's no such column")
 }
 
-pub fn Model.sees(self, person: Int, task: Int) -> Bool {
-  @tasks[task].boards.any(board => @memberships.has((board, person)))
+fn Model.add_column(edit self, board: Int, is_finished: Bool) {
+  @last_column += 1
+  @columns.push(Column { id: @last_column, board, is_finished })
 }
 
-pub fn Model.add_card(edit self, task: Int, column: Column) {
+fn Model.add_card(edit self, task: Int, column: Column) {
   @tasks.get_or_insert(task, Task { is_finished: column.is_finished }).boards.push(column.board)
   @columns[@index_of(column.id)].cards.push(task)
 }
@@ -30,7 +230,7 @@ fn Model.lift_card(edit self, task: Int, board: Int) {
   }
 }
 
-pub fn Model.set_finished(edit self, task: Int, is_finished: Bool) {
+fn Model.set_finished(edit self, task: Int, is_finished: Bool) {
   if @tasks[task].is_finished == is_finished { return }
   @tasks[task].is_finished = is_finished
   for board in copy @tasks[task].boards { @land(task, board) }
@@ -47,19 +247,19 @@ fn Model.land(edit self, task: Int, board: Int) {
   }
 }
 
-pub fn Model.move(edit self, task: Int, column: Column, before: Int?) {
+fn Model.move_card(edit self, task: Int, column: Column, before: Int?) {
   @set_finished(task, column.is_finished)
   @lift_card(task, column.board)
   edit cards = @columns[@index_of(column.id)].cards
   cards.insert(cards.find_where(card => before == card) else cards.size, task)
 }
 
-pub fn Model.move_column_last(edit self, column: Column) {
+fn Model.move_column_last(edit self, column: Column) {
   @columns.retain(other => other.id != column.id)
   @columns.push(column)
 }
 
-pub fn Model.combine(edit self, source: Column, target: Column) {
+fn Model.combine(edit self, source: Column, target: Column) {
   if target.is_finished {
     for task in source.cards { @tasks[task].is_finished = true }
     for column in copy @columns {
@@ -72,21 +272,16 @@ pub fn Model.combine(edit self, source: Column, target: Column) {
   @columns.retain(column => column.id != source.id)
 }
 
-pub fn Model.remove_card(edit self, task: Int, board: Int) {
+fn Model.remove_card(edit self, task: Int, board: Int) {
   @lift_card(task, board)
   @tasks[task].boards.retain(other => other != board)
   @tasks.retain((_, kept) => not kept.boards.is_empty())
   @drop_assignees_without_access()
 }
 
-pub fn Model.remove_column(edit self, column: Column) {
+fn Model.remove_column(edit self, column: Column) {
   for task in column.cards { @remove_card(task, column.board) }
   @columns.retain(other => other.id != column.id)
-}
-
-pub fn Model.remove_member(edit self, board: Int, person: Int) {
-  @memberships.retain(membership => membership != (board, person))
-  @drop_assignees_without_access()
 }
 
 fn Model.drop_assignees_without_access(edit self) {

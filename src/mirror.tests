@@ -1,0 +1,171 @@
+// Keeps the server and model.tests side by side, to send both the same requests and compare them.
+import json { Json }
+import server/scenarios { Reply, TestClient }
+import server/test_db
+import ./helpers { field, id_of, person }
+import ./model { BoardAction, Model, Request, BoardRole, TaskAction }
+
+// The accounts' ids, which follow the admin's.
+pub const ann = 2
+pub const bo = 3
+pub const cy = 4
+pub const di = 5
+pub const people: List<Int> = [ann, bo, cy, di]
+
+pub data Mirror { clients: Map<Int, TestClient>, model: Model = Model {} }
+
+// Needs a server that's just started.
+pub fn Mirror.new() -> Mirror {
+  clients = Map.of(["ann", "bo", "cy", "di"].map(name => person(name)), each => (id_of(each), each))
+  expect clients.keys() == people
+  Mirror { clients }
+}
+
+// Sends the request to both, and expects the same reply.
+pub fn Mirror.step(edit self, request: Request) {
+  reply = send(@clients[request.caller], request)
+  expect (request, reply.status()) == (request, @model.answer(request))
+  if reply.contains("home_board_id") {
+    shown = json.decode<TaskSeen>(reply.body)
+    expect shown == task_seen(@model, shown.id)
+  }
+}
+
+// ## Requests over HTTP
+
+pub fn send(client: TestClient, request: Request) -> Reply {
+  match request.action {
+    :add_board => client.post("/boards", `{"name":"Region"}`)
+    :on_board(board, action) => send_to_board(client, "/boards/{board}", action)
+    :on_task(task, action) => send_to_task(client, "/tasks/{task}", action)
+  }
+}
+
+fn send_to_board(client: TestClient, path: Str, action: BoardAction) -> Reply {
+  match action {
+    :show => client.get(path)
+    :delete => client.delete(path)
+    :set_member(account, role) =>
+      client.put("{path}/members/{account}", json.object().put("role", role.name).finish())
+    :remove_member(account) => client.delete("{path}/members/{account}")
+    :add_column => client.post("{path}/columns", `{"name":"More"}`)
+    :move_column(column) => client.post("{path}/columns/{column}/move", `{}`)
+    :combine(column, into) => client.post("{path}/columns/{column}/combine", field("into", into))
+    :remove_column(column) => client.delete("{path}/columns/{column}")
+    :add_task(column) =>
+      client.post("{path}/tasks", json.object().put("title", "t").put("column_id", column).finish())
+    :share(task, column) => {
+      body = json.object().put("task_id", task).put("column_id", column).finish()
+      client.post("{path}/cards", body)
+    }
+    :move_card(task, column, before) => {
+      body = json.object().put("column_id", column).put("before", before).finish()
+      client.post("{path}/cards/{task}/move", body)
+    }
+    :remove_card(task) => client.delete("{path}/cards/{task}")
+  }
+}
+
+fn send_to_task(client: TestClient, path: Str, action: TaskAction) -> Reply {
+  match action {
+    :show => client.get(path)
+    :finish => client.post("{path}/finish", "")
+    :reopen => client.post("{path}/reopen", "")
+    :assign(account) => client.put("{path}/assignees/{account}", "")
+  }
+}
+
+// ## All that there is to see
+
+data CardSeen is Json { board_id: Int, column_id: Int }
+
+data TaskSeen is Json {
+  id: Int,
+  is_finished: Bool,
+  home_board_id: Int,
+  cards: List<CardSeen>,
+  assignee_ids: List<Int>,
+}
+
+data ColumnSeen is Json { id: Int, is_finished: Bool, tasks: List<TaskSeen> = [] }
+data MemberSeen is Json { id: Int, role: BoardRole }
+data BoardSeen { id: Int, members: List<MemberSeen>, columns: List<ColumnSeen> }
+data PersonSeen { id: Int, boards: List<Int>, work: List<TaskSeen> }
+
+// No route would show a task that was left on no board, so `stored_tasks` counts the table's rows.
+pub type Picture { people: List<PersonSeen>, boards: List<BoardSeen>, stored_tasks: Int }
+pub Picture is Equal
+
+pub fn Mirror.server_picture(self) -> Picture {
+  var seen = List<PersonSeen>(), readers = Map<Int, TestClient>()
+  for id, client in @clients {
+    boards = items<Listed>(client.get("/boards")).map(board => board.id)
+    for board in boards { readers[board] = client }
+    seen.push(PersonSeen { id, boards, work: items<TaskSeen>(client.get("/me/tasks")) })
+  }
+
+  Picture {
+    people: seen,
+    boards: readers.keys().sorted().map(board => read_board(readers[board], board)),
+    stored_tasks: test_db.rows("select id from task").size,
+  }
+}
+
+data Listed is Json { id: Int }
+
+fn items<T: Json + Owned>(reply: Reply) -> List<T> { json.decode<List<T>>(reply.json_at("items")) }
+
+fn read_board(member: TestClient, id: Int) -> BoardSeen {
+  var columns = json.decode<List<ColumnSeen>>(member.get("/boards/{id}").json_at("columns"))
+  for edit column in columns {
+    column.tasks = items<TaskSeen>(member.get("/boards/{id}/columns/{column.id}/cards"))
+  }
+
+  BoardSeen { id, members: items<MemberSeen>(member.get("/boards/{id}/members")), columns }
+}
+
+pub fn picture_of(model: Model) -> Picture {
+  Picture {
+    people: people.map(id => person_seen(model, id)),
+    boards: model.boards().map(id => board_seen(model, id)),
+    stored_tasks: model.tasks.size,
+  }
+}
+
+fn person_seen(model: Model, id: Int) -> PersonSeen {
+  work = model.tasks.keys().filter(task => model.tasks[task].assignees.has(id))
+  PersonSeen {
+    id,
+    boards: model.boards().filter(board => model.belongs(id, board)),
+    work: work.map(task => task_seen(model, task)),
+  }
+}
+
+fn board_seen(model: Model, id: Int) -> BoardSeen {
+  members = people.filter(account => model.belongs(account, id))
+  BoardSeen {
+    id,
+    members: members.map(account => MemberSeen { id: account, role: model.roles[(id, account)] }),
+    columns: model.columns_of(id).map(column => ColumnSeen {
+      id: column.id,
+      is_finished: column.is_finished,
+      tasks: column.cards.map(task => task_seen(model, task)),
+    }),
+  }
+}
+
+fn task_seen(model: Model, id: Int) -> TaskSeen {
+  task = model.tasks[id]
+  cards = task.boards.flat_map(board => {
+    holders = model.columns_of(board).filter(column => column.cards.has(id))
+    holders.map(column => CardSeen { board_id: board, column_id: column.id })
+  })
+
+  TaskSeen {
+    id,
+    is_finished: task.is_finished,
+    home_board_id: task.boards[0],
+    cards,
+    assignee_ids: task.assignees.keys().sorted(),
+  }
+}
