@@ -4,26 +4,28 @@ import random
 import server/scenarios
 import ./helpers { with_server }
 import ./mirror { Mirror, people, picture_of }
-import ./model { Action, Model, Request, BoardRole }
+import ./model { Action, BoardAction, Model, Request, BoardRole }
 
 // Steps that build are likelier than those that remove, so that boards fill up.
 table Step      | weight: Int {
   show_board    | 1
   delete_board  | 1
-  set_member    | 5
+  set_member    | 6
   remove_member | 2
-  add_column    | 2
+  add_column    | 4
   move_column   | 2
   combine       | 3
   remove_column | 2
-  add_task      | 6
-  share         | 12
+  add_task      | 7
+  share         | 14
   move_card     | 6
   remove_card   | 2
   show_task     | 1
+  delete_task   | 2
   finish        | 2
   reopen        | 2
   assign        | 8
+  unassign      | 2
 }
 
 type Chooser { rng: random.Rng }
@@ -32,7 +34,7 @@ fn Chooser.pick<T: Copy + Owned>(edit self, choices: [T]) -> T {
   @rng.choice(choices) else panic("there's nothing to choose from")
 }
 
-// Picks an id that suits the request, but now and then any of them, which is likely to be refused.
+// Picks an id that suits the request, but now and then any of them.
 fn Chooser.mostly(edit self, all: [Int], suits: fn(Int) -> Bool) -> Int {
   suitable = all.filter(suits)
   if suitable.is_empty() or @rng.chance(0.1) { @pick(all) } else { @pick(suitable) }
@@ -43,9 +45,19 @@ fn Chooser.request(edit self, model: Model) -> Request {
 
   steps = Step.all.flat_map(step => List.filled(step.weight, step))
   step: Step = if model.tasks.is_empty() { :add_task } else { @pick(steps) }
-  board = @pick(model.boards())
-  caller = @mostly(people, person => model.belongs(person, board))
-  Request { caller, action: @action(model, step, caller, board) }
+
+  // Most tries would be refused, and keeping them all would leave the boards nearly empty.
+  loop {
+    (caller, board) = (@pick(people), @pick(model.boards()))
+    request = Request { caller, action: @action(model, step, caller, board) }
+    if @rng.chance(share_kept(model.would_answer(request))) { return request }
+  }
+}
+
+table share_kept(status: Int) -> F64 {
+  200..=204 => 1.0
+  404       => 0.02
+  else      => 0.4
 }
 
 fn Chooser.action(edit self, model: Model, step: Step, caller: Int, board: Int) -> Action {
@@ -67,23 +79,27 @@ fn Chooser.action(edit self, model: Model, step: Step, caller: Int, board: Int) 
     :remove_member =>
       :on_board(board, :remove_member(@mostly(people, id => model.belongs(id, board))))
     :add_column => :on_board(board, :add_column)
-    :move_column => :on_board(board, :move_column(column))
+    :move_column => :on_board(board, :move_column(column, @or_none(sibling)))
     :combine => :on_board(board, :combine(column, sibling))
     :remove_column => :on_board(board, :remove_column(column))
-    :add_task => :on_board(board, :add_task(column))
-    :share => :on_board(board, :share(elsewhere, column))
+    :add_task => :on_board(board, :add_task(@or_none(column)))
+    :share => :on_board(board, :share(elsewhere, @or_none(column)))
     :move_card => :on_board(board, :move_card(here, column, @or_none(neighbor)))
     :remove_card => :on_board(board, :remove_card(here))
     :show_task => :on_task(here, :show)
+    :delete_task => :on_task(here, :delete)
     :finish => :on_task(here, :finish)
     :reopen => :on_task(here, :reopen)
     :assign => :on_task(here, :assign(@mostly(people, id => model.sees(id, here))))
+    :unassign => :on_task(here, :unassign(@mostly(people, id => model.is_assigned(id, here))))
   }
 }
 
 fn Chooser.or_none(edit self, id: Int) -> Int? {
   if @rng.chance(0.3) { none } else { id }
 }
+
+const seeds: List<Int> = [1, 2, 3, 4, 5, 6]
 
 fn random_requests(seed: Int) -> List<Request> {
   var chooser = Chooser { rng: random.new(seed) }, model = Model {}
@@ -96,7 +112,7 @@ fn random_requests(seed: Int) -> List<Request> {
 
 test "the server agrees with plain lists" with scenarios {
   set_time_limit(10m)
-  requests = random_requests(each(1..=6))
+  requests = random_requests(each(seeds))
   with_server(() => {
     var mirror = Mirror()
     for request in requests {
@@ -104,4 +120,74 @@ test "the server agrees with plain lists" with scenarios {
       expect (request, mirror.server_picture()) == (request, picture_of(mirror.model))
     }
   })
+}
+
+// ## What the random requests reach
+
+// Returns the tasks that the request acts on.
+fn tasks_reached(model: Model, action: Action) -> List<Int> {
+  match action {
+    :on_task(task, _) => [task]
+    :on_board(_, :share(task, _) | :move_card(task, _, _) | :remove_card(task)) => [task]
+    :on_board(_, :combine(id, _) | :remove_column(id)) =>
+      model.columns.filter(column => column.id == id).flat_map(column => column.cards)
+    :on_board(board, :delete | :remove_member(_)) =>
+      model.columns_of(board).flat_map(column => column.cards)
+    else => []
+  }
+}
+
+// Whether the request acts on a task that's also on a board which the caller doesn't belong to.
+fn reaches_other_board(model: Model, request: Request) -> Bool {
+  tasks_reached(model, request.action).any(task => {
+    model.boards()
+      .any(board => model.is_on(task, board) and not model.belongs(request.caller, board))
+  })
+}
+
+// Whether one of the random requests is `wanted`, and gets this status.
+fn is_reached(status: Int, wanted: fn(Model, Request) -> Bool) -> Bool {
+  for seed in seeds {
+    var model = Model {}
+    for request in random_requests(seed) {
+      if wanted(model, request) and model.would_answer(request) == status { return true }
+      _ = model.answer(request)
+    }
+  }
+
+  false
+}
+
+fn is_reached_from_outside(status: Int, wanted: fn(Action) -> Bool) -> Bool {
+  is_reached(
+    status,
+    (model, request) => wanted(request.action) and reaches_other_board(model, request),
+  )
+}
+
+test "the random requests change tasks that are on boards which the caller isn't on" {
+  expect is_reached_from_outside(204, action => action is :on_board(_, :delete))
+  expect is_reached_from_outside(204, action => action is :on_board(_, :remove_member(_)))
+  expect is_reached_from_outside(204, action => action is :on_board(_, :combine(_, _)))
+  expect is_reached_from_outside(204, action => action is :on_board(_, :remove_column(_)))
+  expect is_reached_from_outside(201, action => action is :on_board(_, :share(_, _)))
+  expect is_reached_from_outside(200, action => action is :on_board(_, :move_card(_, _, some(_))))
+  expect is_reached_from_outside(204, action => action is :on_board(_, :remove_card(_)))
+  expect is_reached_from_outside(204, action => action is :on_task(_, :delete))
+  expect is_reached_from_outside(403, action => action is :on_task(_, :delete))
+  expect is_reached_from_outside(200, action => action is :on_task(_, :finish))
+  expect is_reached_from_outside(200, action => action is :on_task(_, :reopen))
+  expect is_reached_from_outside(200, action => action is :on_task(_, :assign(_)))
+  expect is_reached_from_outside(204, action => action is :on_task(_, :unassign(_)))
+}
+
+test "the random requests demote admins, leave columns out and move them ahead of others" {
+  expect is_reached(200, (model, request) => {
+    request.action is :on_board(board, :set_member(person, :member))
+      and model.roles.get((board, person)) == :admin
+  })
+
+  expect is_reached(201, (_, request) => request.action is :on_board(_, :add_task(none)))
+  expect is_reached(201, (_, request) => request.action is :on_board(_, :share(_, none)))
+  expect is_reached(204, (_, request) => request.action is :on_board(_, :move_column(_, some(_))))
 }

@@ -49,17 +49,16 @@ fn send_to_board(client: TestClient, path: Str, action: BoardAction) -> Reply {
       client.put("{path}/members/{account}", json.object().put("role", role.name).finish())
     :remove_member(account) => client.delete("{path}/members/{account}")
     :add_column => client.post("{path}/columns", `{"name":"More"}`)
-    :move_column(column) => client.post("{path}/columns/{column}/move", `{}`)
+    :move_column(column, before) =>
+      client.post("{path}/columns/{column}/move", ending(json.object(), "before", before))
     :combine(column, into) => client.post("{path}/columns/{column}/combine", field("into", into))
     :remove_column(column) => client.delete("{path}/columns/{column}")
     :add_task(column) =>
-      client.post("{path}/tasks", json.object().put("title", "t").put("column_id", column).finish())
-    :share(task, column) => {
-      body = json.object().put("task_id", task).put("column_id", column).finish()
-      client.post("{path}/cards", body)
-    }
+      client.post("{path}/tasks", ending(json.object().put("title", "t"), "column_id", column))
+    :share(task, column) =>
+      client.post("{path}/cards", ending(json.object().put("task_id", task), "column_id", column))
     :move_card(task, column, before) => {
-      body = json.object().put("column_id", column).put("before", before).finish()
+      body = ending(json.object().put("column_id", column), "before", before)
       client.post("{path}/cards/{task}/move", body)
     }
     :remove_card(task) => client.delete("{path}/cards/{task}")
@@ -69,10 +68,17 @@ fn send_to_board(client: TestClient, path: Str, action: BoardAction) -> Reply {
 fn send_to_task(client: TestClient, path: Str, action: TaskAction) -> Reply {
   match action {
     :show => client.get(path)
+    :delete => client.delete(path)
     :finish => client.post("{path}/finish", "")
     :reopen => client.post("{path}/reopen", "")
     :assign(account) => client.put("{path}/assignees/{account}", "")
+    :unassign(account) => client.delete("{path}/assignees/{account}")
   }
+}
+
+// Ends a body with a field that's left out if it's none.
+fn ending(take body: json.Writer, name: Str, id: Int?) -> Text {
+  if id is some(given) { body.put(name, given).finish() } else { body.finish() }
 }
 
 // ## All that there is to see
@@ -133,7 +139,7 @@ pub fn picture_of(model: Model) -> Picture {
 }
 
 fn person_seen(model: Model, id: Int) -> PersonSeen {
-  work = model.tasks.keys().filter(task => model.tasks[task].assignees.has(id))
+  work = model.tasks.keys().filter(task => model.is_assigned(id, task))
   PersonSeen {
     id,
     boards: model.boards().filter(board => model.belongs(id, board)),

@@ -18,15 +18,15 @@ pub type BoardAction =
   | set_member(person: Int, role: BoardRole)
   | remove_member(person: Int)
   | add_column
-  | move_column(column: Int)
+  | move_column(column: Int, before: Int?)
   | combine(column: Int, into: Int)
   | remove_column(column: Int)
-  | add_task(column: Int)
-  | share(task: Int, column: Int)
+  | add_task(column: Int?)
+  | share(task: Int, column: Int?)
   | move_card(task: Int, column: Int, before: Int?)
   | remove_card(task: Int)
 
-pub type TaskAction = show | finish | reopen | assign(person: Int)
+pub type TaskAction = show | delete | finish | reopen | assign(person: Int) | unassign(person: Int)
 
 pub data Request { caller: Int, action: Action }
 
@@ -67,6 +67,10 @@ pub fn Model.sees(self, person: Int, task: Int) -> Bool {
   @tasks.get(task) is some(found) and found.boards.any(board => @belongs(person, board))
 }
 
+pub fn Model.is_assigned(self, person: Int, task: Int) -> Bool {
+  @tasks.get(task) is some(found) and found.assignees.has(person)
+}
+
 // ## Who may do what
 
 // Carries out the request and returns its status. One that's refused changes nothing.
@@ -75,6 +79,11 @@ pub fn Model.answer(edit self, request: Request) -> Int {
   status = next.carry_out(request) catch refusal { return refusal.status }
   self = next
   status
+}
+
+pub fn Model.would_answer(self, request: Request) -> Int {
+  var trial = copy self
+  trial.answer(request)
 }
 
 fn Model.carry_out(edit self, request: Request) -> Int {
@@ -93,7 +102,7 @@ fn Model.carry_out(edit self, request: Request) -> Int {
     }
     :on_task(task, action) => {
       refuse_unless(@sees(request.caller, task), 404)
-      @act_on_task(task, action)
+      @act_on_task(request.caller, task, action)
     }
   }
 }
@@ -103,7 +112,7 @@ fn BoardAction.needs_admin(self, caller: Int) -> Bool {
     :show | :add_task(_) | :share(_, _) | :move_card(_, _, _) | :remove_card(_) => false
     :remove_member(person) => person != caller
     :delete | :set_member(_, _) => true
-    :add_column | :move_column(_) | :combine(_, _) | :remove_column(_) => true
+    :add_column | :move_column(_, _) | :combine(_, _) | :remove_column(_) => true
   }
 }
 
@@ -131,8 +140,14 @@ fn Model.act_on_board(edit self, caller: Int, board: Int, action: BoardAction) -
       @add_column(board, is_finished: false)
       201
     }
-    :move_column(column) => {
-      @move_column_last(@column(board, column))
+    :move_column(column, before) => {
+      moved = @column(board, column)
+      if before is some(next) {
+        refuse_unless(next != column and @columns_of(board).any(other => other.id == next), 400)
+      }
+
+      @columns.retain(other => other.id != column)
+      @columns.insert(@columns.find_where(other => before == other.id) else @columns.size, moved)
       204
     }
     :combine(column, into) => {
@@ -147,13 +162,13 @@ fn Model.act_on_board(edit self, caller: Int, board: Int, action: BoardAction) -
     }
     :add_task(column) => {
       @last_task += 1
-      @add_card(@last_task, @column(board, column))
+      @add_card(@last_task, @chosen_or_first(board, column, is_finished: false))
       201
     }
     :share(task, column) => {
       refuse_unless(@sees(caller, task), 404)
       refuse_unless(not @is_on(task, board), 409)
-      target = @column(board, column)
+      target = @chosen_or_first(board, column, @tasks[task].is_finished)
       refuse_unless(target.is_finished == @tasks[task].is_finished, 409)
       @add_card(task, target)
       201
@@ -174,9 +189,14 @@ fn Model.act_on_board(edit self, caller: Int, board: Int, action: BoardAction) -
   }
 }
 
-fn Model.act_on_task(edit self, task: Int, action: TaskAction) -> Int {
+fn Model.act_on_task(edit self, caller: Int, task: Int, action: TaskAction) -> Int {
   match action {
     :show => 200
+    :delete => {
+      refuse_unless(@belongs(caller, @tasks[task].boards[0]), 403)
+      for board in copy @tasks[task].boards { @remove_card(task, board) }
+      204
+    }
     :finish | :reopen => {
       @set_finished(task, action is :finish)
       200
@@ -185,6 +205,11 @@ fn Model.act_on_task(edit self, task: Int, action: TaskAction) -> Int {
       refuse_unless(@sees(person, task), 409)
       @tasks[task].assignees.add(person)
       200
+    }
+    :unassign(person) => {
+      refuse_unless(@is_assigned(person, task), 404)
+      @tasks[task].assignees.retain(other => other != person)
+      204
     }
   }
 }
@@ -199,6 +224,11 @@ pub fn Model.is_on(self, task: Int, board: Int) -> Bool {
 
 fn Model.column(self, board: Int, id: Int) -> Column {
   copy @columns_of(board).first_where(column => column.id == id) else fail Refusal { status: 404 }
+}
+
+fn Model.chosen_or_first(self, board: Int, chosen: Int?, is_finished: Bool) -> Column {
+  if chosen is some(id) { return @column(board, id) }
+  @columns_of(board).filter(column => column.is_finished == is_finished)[0]
 }
 
 fn Model.removable_column(self, board: Int, id: Int) -> Column {
@@ -252,11 +282,6 @@ fn Model.move_card(edit self, task: Int, column: Column, before: Int?) {
   @lift_card(task, column.board)
   edit cards = @columns[@index_of(column.id)].cards
   cards.insert(cards.find_where(card => before == card) else cards.size, task)
-}
-
-fn Model.move_column_last(edit self, column: Column) {
-  @columns.retain(other => other.id != column.id)
-  @columns.push(column)
 }
 
 fn Model.combine(edit self, source: Column, target: Column) {
