@@ -1,0 +1,100 @@
+// Injects faults into the changes that would lose work if they were half done or done twice.
+import server/scenarios { Reply }
+import ./helpers { with_server }
+import ./mirror { Mirror, ann, di, picture_of, send }
+import ./model { Request }
+import ./regions { europe, local, on_task, on_three, on_two }
+
+with scenarios
+
+fn send_with_key(mirror: Mirror, request: Request) -> Reply {
+  send(mirror.clients[request.caller].with_header("idempotency-key", "k"), request)
+}
+
+// Whatever fails, the change is made wholly or not at all, and a retry leaves it made. `once_made`
+// is the status of a retry that comes after it was made.
+fn expect_all_or_nothing(change: Request, once_made: Int = 204) {
+  with_server(() => {
+    var mirror = regions.set_up()
+    before = picture_of(mirror.model)
+    expect mirror.model.answer(change) == 204
+    after = picture_of(mirror.model)
+
+    reply = simulate(() => send_with_key(mirror, change))
+    found = mirror.server_picture()
+    is_made = reply.end is :status(204) or found != before
+    if is_made { expect found == after }
+
+    expect send_with_key(mirror, change).status() == if is_made { once_made } else { 204 }
+    expect mirror.server_picture() == after
+  })
+}
+
+test "whatever fails, a board is deleted wholly or not at all" {
+  set_time_limit(10m)
+  expect_all_or_nothing(europe.ask(ann, :delete), once_made: 409)
+}
+
+test "whatever fails, a column is removed wholly or not at all" {
+  set_time_limit(10m)
+  expect_all_or_nothing(europe.ask(ann, :remove_column(europe.doing)))
+}
+
+test "whatever fails, two columns are combined wholly or not at all" {
+  set_time_limit(10m)
+  expect_all_or_nothing(europe.ask(ann, :combine(europe.doing, each(europe.to_do, europe.done))))
+}
+
+test "whatever fails, a member is removed wholly or not at all" {
+  set_time_limit(10m)
+  expect_all_or_nothing(europe.ask(ann, :remove_member(di)))
+}
+
+test "whatever fails, a task is deleted from all of its boards or from none" {
+  set_time_limit(10m)
+  expect_all_or_nothing(on_task(on_three, ann, :delete), once_made: 409)
+}
+
+test "someone who retries a change that took away their own access is told that it was made" {
+  change = each(
+    europe.ask(ann, :delete),
+    europe.ask(di, :remove_member(di)),
+    on_task(on_three, ann, :delete),
+  )
+  with_server(() => {
+    mirror = regions.set_up()
+    expect send_with_key(mirror, change).status() == 204
+    expect send_with_key(mirror, change).text_at("code") == "already_done"
+    expect send(mirror.clients[change.caller], change).status() == 404
+  })
+}
+
+// The change is retried until it's made, and then undone by hand. A late retry must leave it
+// undone.
+fn expect_made_once(change: Request, undoing: [Request]) {
+  with_server(() => {
+    var mirror = regions.set_up()
+    _ = simulate(only: [:lost_reply], () => send_with_key(mirror, change))
+    expect send_with_key(mirror, change).status() == mirror.model.answer(change)
+    for request in undoing { mirror.step(request) }
+
+    expect send_with_key(mirror, change).status() == 204
+    expect mirror.server_picture() == picture_of(mirror.model)
+  })
+}
+
+test "a late retry doesn't remove a member who has since come back" {
+  set_time_limit(10m)
+  expect_made_once(europe.ask(ann, :remove_member(di)), [
+    europe.ask(ann, :set_member(di, :member)),
+    on_task(local, ann, :assign(di)),
+  ])
+}
+
+test "a late retry doesn't remove a card that has since come back" {
+  set_time_limit(10m)
+  expect_made_once(europe.ask(ann, :remove_card(on_two)), [
+    europe.ask(di, :share(on_two, none)),
+    on_task(on_two, ann, :assign(ann)),
+  ])
+}
