@@ -1,0 +1,80 @@
+// Two different people change the same task at once, each through their own board. A lock for each
+// person or each board would let these overlap.
+import tasks
+import server/scenarios
+import ./helpers { with_server }
+import ./mirror { Picture, ann, bo, cy, di, picture_of, send }
+import ./model { Model, Request }
+import ./regions { africa, asia, europe, local, on_task, on_three, on_two }
+
+with scenarios
+
+// Returns the statuses and the end state if the requests are taken in this order.
+fn in_turn(start: Model, requests: [Request], order: [Int]) -> (List<Int>, Picture) {
+  var model = copy start, statuses = List.filled(requests.size, 0)
+  for index in order { statuses[index] = model.answer(requests[index]) }
+  (statuses, picture_of(model))
+}
+
+fn expect_to_take_turns(first: Request, second: Request) {
+  requests = [first, second]
+  with_server(() => {
+    mirror = regions.set_up()
+    statuses = simulate(
+      only: [],
+      () => tasks.map(requests, request => send(mirror.clients[request.caller], request).status()),
+    )
+
+    found = (statuses, mirror.server_picture())
+    if found != in_turn(mirror.model, requests, [0, 1]) {
+      expect found == in_turn(mirror.model, requests, [1, 0])
+    }
+  })
+}
+
+test "two admins take a shared task off their boards at once" {
+  set_time_limit(10m)
+  expect_to_take_turns(
+    europe.ask(ann, each(:delete, :remove_column(europe.doing), :remove_card(on_two))),
+    asia.ask(bo, each(:delete, :remove_column(asia.doing), :remove_card(on_two))),
+  )
+}
+
+test "a board is deleted as someone else changes one of its tasks" {
+  set_time_limit(10m)
+  other = each(
+    asia.ask(di, :share(local, none)),
+    on_task(on_three, cy, :assign(ann)),
+    on_task(on_two, bo, :finish),
+    on_task(on_two, bo, :delete),
+  )
+  expect_to_take_turns(europe.ask(ann, :delete), other)
+}
+
+test "columns are combined as someone else moves or removes one of their tasks" {
+  set_time_limit(10m)
+  other = each(
+    asia.ask(bo, :move_card(on_two, asia.done, none)),
+    asia.ask(bo, :delete),
+    europe.ask(di, :move_card(on_three, europe.doing, local)),
+  )
+  expect_to_take_turns(
+    europe.ask(ann, :combine(europe.doing, each(europe.to_do, europe.done))),
+    other,
+  )
+}
+
+test "an assignee is removed from one board as someone else changes their other way in" {
+  set_time_limit(10m)
+  other = each(
+    asia.ask(bo, :remove_member(di)),
+    asia.ask(bo, :remove_card(on_two)),
+    africa.ask(di, :share(local, none)),
+  )
+  expect_to_take_turns(europe.ask(ann, :remove_member(di)), other)
+}
+
+test "a task is finished as someone else shares it" {
+  set_time_limit(10m)
+  expect_to_take_turns(on_task(on_two, bo, :finish), africa.ask(di, :share(on_two, none)))
+}
