@@ -80,7 +80,14 @@ Team is auth.TenantKind { name = "team" }
 // There's one lock for all boards, since a change only learns which it will reach by reading its
 // tasks. Serializable transactions don't suit shared tasks: in test/two_copies.py they deadlock,
 // and run out of retries.
-fn take_turn(edit tx: Tx) { tx.lock(owned.any_tenant<Team>("everyone")) }
+fn take_turn(edit tx: Tx) {
+  // It returns only once it has the lock, and that's the same one whoever is calling.
+  claim if succeeds {
+    any db.Tx.lock<Team>(_, tenant) returned _ { tenant.id == "everyone" }
+  }
+
+  tx.lock(owned.any_tenant<Team>("everyone"))
+}
 
 // Anyone who is signed in. Like each kind of caller below, they're admitted once it's their turn.
 pub check Colleague { account_id: Id<Accounts> }

@@ -34,8 +34,8 @@ import ./my_work
 import ./removal
 import ./task_routes
 
-// No change reaches a board, or anything on one, until it has waited for its turn.
-claim before tables.Shared.rows() inside db.change, db.snapshot { db.Tx.lock returned _ }
+// No change reaches a board, or anything on one, until it has the lock that they all share.
+claim before tables.Shared.rows() inside db.change, db.snapshot { access.take_turn returned _ }
 
 fn add_routes(edit router: http.Router<Text>) {
   accounts.add_routes(edit router)
