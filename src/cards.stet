@@ -10,7 +10,7 @@ import server/verbs { Verbs }
 import ./access { Boards, Columns, Member, Tasks, Viewer }
 import ./columns { Column }
 import ./finishing
-import ./ordering
+import ./ordering { Slot }
 import ./sizes { Paging, Quota }
 import ./task_view { TaskView }
 
@@ -20,13 +20,13 @@ pub fn add_routes(edit router: http.Router<Text>) {
   router.change("POST /boards/:board/cards/:task/move", move_card)
 }
 
-data Slot is Row { task_id: Id<Tasks>, position: Int }
+data Entry is Row { task_id: Id<Tasks>, position: Int }
 
 fn list_cards(member: Member, edit tx: Tx, column: Id<Columns>, paging: Paging) -> Page<TaskView> {
   _ = columns.find(edit tx, member, column)
-  slots = tx.page<Slot>(member.cards().where("column_id = {column}"), "position", paging.page())
-  seen = member.see(edit tx, slots.items.map(slot => slot.task_id))
-  Page { items: task_view.all(edit tx, seen), next: slots.next }
+  entries = tx.page<Entry>(member.cards().where("column_id = {column}"), "position", paging.page())
+  seen = member.see(edit tx, entries.items.map(entry => entry.task_id))
+  Page { items: task_view.all(edit tx, seen), next: entries.next }
 }
 
 data Sharing is Json { task_id: Id<Tasks>, column_id: Id<Columns>? = none }
@@ -82,6 +82,11 @@ pub fn in_order(edit tx: Tx, member: Member, column: Column) -> List<Id<Tasks>> 
   tx.all<Id<Tasks>>("select task_id from {cards} order by position")
 }
 
+fn slots(edit tx: Tx, member: Member, column: Column) -> List<Slot<Id<Tasks>>> {
+  cards = member.cards().where("column_id = {column.id}")
+  tx.all<Slot<Id<Tasks>>>("select task_id as id, position from {cards}")
+}
+
 data Card is Row {
   task_id: Id<Tasks>,
   board_id: Id<Boards>,
@@ -92,20 +97,13 @@ data Card is Row {
 
 // Makes `order` the whole of the column. Each of its tasks has to have a card on the board already.
 pub fn arrange(edit tx: Tx, member: Member, column: Column, order: [Id<Tasks>]) {
-  slots = tx.all<Slot>("select * from {member.cards()} where column_id = {column.id}")
-  positions = Map.of(slots, slot => (slot.task_id, slot.position))
-  var moved = List<Card>()
-  for index, task_id in order {
-    position = index + 1
-    if positions.get(task_id) == position { continue }
-    moved.push(Card {
-      task_id,
-      board_id: member.board_id,
-      column_id: column.id,
-      is_finished: column.is_finished,
-      position,
-    })
-  }
+  moved = ordering.renumber(order, slots(edit tx, member, column)).map(slot => Card {
+    task_id: slot.id,
+    board_id: member.board_id,
+    column_id: column.id,
+    is_finished: column.is_finished,
+    position: slot.position,
+  })
 
   _ = tx.insert_all(member.cards(), moved, """
     (task_id, board_id) do update set column_id = excluded.column_id, position = excluded.position

@@ -8,7 +8,7 @@ import server/row
 import server/row_ids { Id }
 import server/verbs { Verbs }
 import ./access { Admin, Columns, Member }
-import ./ordering
+import ./ordering { Slot }
 import ./sizes { Name, Quota }
 
 pub fn add_routes(edit router: http.Router<Text>) {
@@ -86,9 +86,19 @@ fn rename_column(admin: Admin, edit tx: Tx, column: Id<Columns>, new: Naming) ->
 data Move is Json { before: Id<Columns>? = none }
 
 fn move_column(admin: Admin, edit tx: Tx, column: Id<Columns>, move: Move) {
-  ids = in_order(edit tx, admin.member).map(other => other.id)
+  saved = slots(edit tx, admin.member)
+  ids = saved.map(slot => slot.id)
   if not ids.has(column) { fail error.not_found() }
   placed = ordering.place(ids, column, move.before)
   order = error.check_field("before", placed, "must be another of this board's columns")
-  tx.execute("update {admin.columns()} set position = array_position({order}::bigint[], id)")
+  for slot in ordering.renumber(order, saved) { save_position(edit tx, admin, slot) }
+}
+
+// Returns the positions of the board's columns, lowest first.
+fn slots(edit tx: Tx, member: Member) -> List<Slot<Id<Columns>>> {
+  tx.all<Slot<Id<Columns>>>("select id, position from {member.columns()} order by position")
+}
+
+fn save_position(edit tx: Tx, admin: Admin, slot: Slot<Id<Columns>>) {
+  tx.must_change("update {admin.columns()} set position = {slot.position} where id = {slot.id}")
 }

@@ -1,4 +1,6 @@
-// The order of a column's cards, or of a board's columns, as a list of their ids.
+// The order of a column's cards, or of a board's columns, as a list of their ids and as the saved
+// positions that they're sorted by.
+import sql { Row }
 
 // Returns the order with `id` just ahead of `before`, or last if that's none. `id` needn't be in
 // the order yet. Returns none if `before` isn't one of the other ids.
@@ -30,4 +32,48 @@ pub fn combine<T: Equal + Plain>(own: [T], incoming: [T]) -> List<T> {
   }
 
   own + incoming
+}
+
+pub data Slot<T> { id: T, position: Int }
+pub Slot<T: Row> is Row
+
+// Returns the positions to write over `saved`, so that sorting by position gives `order`.
+pub fn renumber<T: Key + Plain>(order: [T], saved: [Slot<T>]) -> List<Slot<T>> {
+  // Each id gets its place in the order, counting from 1, unless it has that already.
+  claim every slot in result { order.get(slot.position - 1) == slot.id }
+  claim every index, id in order {
+    result.has(Slot { id, position: index + 1 }) or saved.has(Slot { id, position: index + 1 })
+  }
+
+  // Afterward, no two ids are tied or the wrong way round, whatever was saved.
+  claim if has_no_repeats(order) and has_no_repeats(saved.map(slot => slot.id)) {
+    every first, id in order {
+      every second, other in order {
+        if first < second {
+          position_after(id, saved, result) < position_after(other, saved, result)
+        }
+      }
+    }
+  }
+
+  positions = Map.of(saved, slot => (slot.id, slot.position))
+  var changed = List<Slot<T>>()
+  for index, id in order {
+    position = index + 1
+    if positions.get(id) != position { changed.push(Slot { id, position }) }
+  }
+
+  changed
+}
+
+spec fn has_no_repeats<T: Exact + Equal>(ids: [T]) -> Bool {
+  every second in 0..ids.size {
+    every first in 0..second { ids[first] != ids[second] }
+  }
+}
+
+spec fn position_after<T: Key + Plain>(id: T, saved: [Slot<T>], changed: [Slot<T>]) -> Int {
+  if changed.find_where(slot => slot.id == id) is some(at) { return changed[at].position }
+  if saved.find_where(slot => slot.id == id) is some(at) { return saved[at].position }
+  0
 }

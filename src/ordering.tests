@@ -5,3 +5,8 @@ expect place([1, 2], 9, before: 2) == [1, 9, 2]
 expect place([1, 2], 1, before: each(1, 9)) is none
 
 expect combine([5, 1], [4, 2]) == [5, 1, 4, 2]
+
+test "only the positions that differ are written" {
+  saved = [Slot { id: 7, position: 1 }, Slot { id: 8, position: 5 }]
+  expect renumber([7, 9, 8], saved) == [Slot { id: 9, position: 2 }, Slot { id: 8, position: 3 }]
+}
