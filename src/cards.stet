@@ -7,7 +7,7 @@ import server/http { Created }
 import server/row
 import server/row_ids { Id }
 import server/verbs { Verbs }
-import ./access { Boards, Columns, Member, Tasks, Viewer }
+import ./access { Boards, Cards, Columns, Member, Tasks, Viewer }
 import ./columns { Column }
 import ./finishing
 import ./ordering { Slot }
@@ -65,6 +65,14 @@ data Move is Json { column_id: Id<Columns>, before: Id<Tasks>? = none }
 
 // A move into or out of the finished column finishes or reopens the task on every board.
 fn move_card(member: Member, edit tx: Tx, task: Id<Tasks>, move: Move) -> TaskView {
+  // The chosen column is saved in the order that it had, with the task where it was asked for.
+  claim if succeeds {
+    last columns.find(_, _, move.column_id) returned chosen
+      and last in_order(_, _, chosen) returned was
+      and last arrange(_, _, chosen, saved) returned _
+      and ordering.place(was, task, move.before) == some(saved)
+  }
+
   viewer = member.as_viewer(edit tx, task)
   if not task_view.one(edit tx, viewer).is_on(member.board_id) { fail error.not_found() }
   column = columns.find(edit tx, member, move.column_id)
@@ -97,6 +105,15 @@ data Card is Row {
 
 // Makes `order` the whole of the column. Each of its tasks has to have a card on the board already.
 pub fn arrange(edit tx: Tx, member: Member, column: Column, order: [Id<Tasks>]) {
+  // It writes just the positions that `renumber` works out from those in the column.
+  claim if succeeds {
+    last slots(_, _, column) returned saved
+      and last db.Tx.insert_all<Cards, sql.Everyone, Card>(_, _, written, _) returned _
+      and written.map(card => Slot { id: card.task_id, position: card.position })
+        == ordering.renumber(order, saved)
+      and every card in written { card.column_id == column.id }
+  }
+
   moved = ordering.renumber(order, slots(edit tx, member, column)).map(slot => Card {
     task_id: slot.id,
     board_id: member.board_id,

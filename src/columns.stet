@@ -86,6 +86,13 @@ fn rename_column(admin: Admin, edit tx: Tx, column: Id<Columns>, new: Naming) ->
 data Move is Json { before: Id<Columns>? = none }
 
 fn move_column(admin: Admin, edit tx: Tx, column: Id<Columns>, move: Move) {
+  // It writes each position that `renumber` works out for the move.
+  claim if succeeds {
+    last slots returned was
+      and ordering.place(was.map(slot => slot.id), column, move.before) is some(moved)
+      and every slot in ordering.renumber(moved, was) { save_position(_, _, slot) returned _ }
+  }
+
   saved = slots(edit tx, admin.member)
   ids = saved.map(slot => slot.id)
   if not ids.has(column) { fail error.not_found() }

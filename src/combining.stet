@@ -1,13 +1,14 @@
 // Combining two of a board's columns into one.
 import error
 import json { Json }
+import sql
 import server/db { Tx }
 import server/http
 import server/row_ids { Id }
 import server/verbs { Verbs }
 import ./access { Admin, Columns }
 import ./cards
-import ./columns
+import ./columns { Column }
 import ./finishing
 import ./ordering
 
@@ -19,6 +20,15 @@ data Combining is Json { into: Id<Columns> }
 
 // Moves the column's cards to the end of another, and removes it.
 fn combine_columns(admin: Admin, edit tx: Tx, column: Id<Columns>, combining: Combining) {
+  // A column is only removed once the other has been saved with the cards of both, in their order.
+  claim before db.Tx.delete<Columns, sql.Everyone, Column>(_, _, removed) {
+    last cards.arrange(_, _, kept, saved) returned _
+      and last cards.in_order(_, _, removed) returned second
+      and any cards.in_order(_, _, listed) returned first {
+        listed == kept and saved == ordering.combine(first, second)
+      }
+  }
+
   member = admin.member
   error.check(combining.into != column, "A column can't be combined with itself.")
   target = columns.find(edit tx, member, combining.into)
