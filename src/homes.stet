@@ -11,6 +11,7 @@ fn Whereabouts.home_after(self, leaving: Id<Boards>) -> Id<Boards>? {
   claim (result is none) == every board in @boards { board == leaving }
   claim if result is some(home) { home != leaving and @boards.has(home) }
   claim if @home != leaving and @boards.has(@home) { result == @home }
+  claim if result is some(home) and home != @home { is_oldest_left(self, home, leaving) }
 
   others = @boards.filter(board => board != leaving)
   if others.has(@home) { @home } else { others.first() }
@@ -36,12 +37,14 @@ pub fn plan(tasks: [Whereabouts], leaving: Id<Boards>) -> Plan {
     }
   }
 
-  // A new home is a board that the task is still on, and no task moves from a home that it's on.
+  // A new home is the board that has had the task longest, of those that it's still on. No task
+  // moves from a home that it's on.
   claim every new in result.rehomed {
     any entry in tasks {
       entry.task == new.task
         and new.board != leaving
         and entry.boards.has(new.board)
+        and is_oldest_left(entry, new.board, leaving)
         and (entry.home == leaving or not entry.boards.has(entry.home))
     }
   }
@@ -61,4 +64,8 @@ pub fn plan(tasks: [Whereabouts], leaving: Id<Boards>) -> Plan {
 
 spec fn is_elsewhere(task: Whereabouts, leaving: Id<Boards>) -> Bool {
   any board in task.boards { board != leaving }
+}
+
+spec fn is_oldest_left(task: Whereabouts, board: Id<Boards>, leaving: Id<Boards>) -> Bool {
+  task.boards.find_where(other => other != leaving) is some(at) and task.boards[at] == board
 }

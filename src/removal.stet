@@ -53,11 +53,22 @@ fn delete_task(viewer: Viewer, edit tx: Tx) {
 // Removes these tasks' cards from the member's board. Those that are on no other are discarded. The
 // rest get a new home if they need one, and lose any assignee who only saw them here.
 fn take_off_board(edit tx: Tx, member: Member, take ids: List<Id<Tasks>>) {
+  // It carries out the plan for leaving this board, and no other.
+  claim before discard(_, _, discarded) {
+    last whereabouts returned found and discarded == homes.plan(found, member.board_id).discarded
+  }
+
+  claim if succeeds {
+    last whereabouts returned found
+      and discard returned _
+      and rehome(_, _, homes.plan(found, member.board_id).rehomed) returned _
+  }
+
   seen = member.see(edit tx, ids)
   plan = homes.plan(whereabouts(edit tx, seen), leaving: member.board_id)
 
   tx.execute("delete from {seen.cards()} where board_id = {member.board_id}")
-  tx.execute("delete from {seen.tasks()} where id = any({plan.discarded})")
+  discard(edit tx, seen, plan.discarded)
   rehome(edit tx, seen, plan.rehomed)
   assignees.drop_those_without_access(edit tx, seen)
 }
@@ -70,6 +81,10 @@ fn whereabouts(edit tx: Tx, seen: SeenTasks) -> List<Whereabouts> {
     from {seen.tasks()} join {seen.cards()} on card.task_id = task.id
     group by task.id, task.home_board_id
     """)
+}
+
+fn discard(edit tx: Tx, seen: SeenTasks, ids: [Id<Tasks>]) {
+  tx.execute("delete from {seen.tasks()} where id = any({ids})")
 }
 
 fn rehome(edit tx: Tx, seen: SeenTasks, new_homes: [NewHome]) {
