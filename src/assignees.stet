@@ -31,7 +31,10 @@ fn assign(viewer: Viewer, edit tx: Tx, account: Id<Accounts>) -> TaskView {
 }
 
 fn unassign(viewer: Viewer, edit tx: Tx, account: Id<Accounts>) {
-  tx.must_change("delete from {viewer.task().assignees()} where account_id = {account}")
+  // Without the flag, the database refuses to drop someone who still sees the task.
+  assignment = viewer.task().assignees().where("account_id = {account}")
+  tx.must_change("update {assignment} set is_unassigned = true")
+  tx.must_change("delete from {assignment}")
 }
 
 // Unassigns whoever no longer sees one of these tasks. Call it after removing a card or a member.

@@ -123,5 +123,38 @@ pub Migrations is db.Schema {
           where card.task_id = assignee.task_id and membership.account_id = assignee.account_id)
         """,
     ),
+    // An assignee who still sees their task only goes if someone asked for that. Such a request
+    // sets `is_unassigned` just before it deletes the row. An older build doesn't, so it could no
+    // longer unassign anyone.
+    //
+    // The trigger checks all of a statement's rows in one query, which `execute` plans for their
+    // number. db_rules.on_delete checks each by itself, and that doubled the time of the largest
+    // drop in slow/largest.sh.
+    db.step(
+      "assignee_with_access_stays",
+      """
+        alter table assignee add column is_unassigned boolean not null default false;
+
+        create function keep_assignees_with_access() returns trigger language plpgsql as $$
+        declare
+          is_broken boolean;
+        begin
+          execute '
+            select count(*) > 0 from dropped
+            join card on card.task_id = dropped.task_id
+            join membership on membership.board_id = card.board_id
+            where membership.account_id = dropped.account_id and not dropped.is_unassigned'
+            into is_broken;
+          if is_broken then
+            raise integrity_constraint_violation using constraint = 'assignee_with_access_stays';
+          end if;
+          return null;
+        end $$;
+
+        create trigger assignee_with_access_stays after delete on assignee
+          referencing old table as dropped
+          for each statement execute function keep_assignees_with_access()
+        """,
+    ).block_rollback(),
   ]
 }

@@ -41,7 +41,8 @@ test "the database refuses each write that would break a rule" {
       .contains("one_finished_column")
     expect refusal("delete from board_column where id = 3").contains("board_has_open_and_finished")
 
-    expect refusal("delete from task where id = 1").contains("card_agrees_with_task")
+    expect refusal("delete from task where id = 1").contains("assignee_with_access_stays")
+    expect refusal("delete from task where id = 2").contains("card_agrees_with_task")
     expect refusal("delete from board where id = 1").contains("card_agrees_with_column")
     expect refusal("delete from card where board_id = 1").contains("task_is_on_its_home")
 
@@ -49,5 +50,7 @@ test "the database refuses each write that would break a rule" {
       .contains("assignee_sees_task")
     expect refusal("delete from card where board_id = 2").contains("assignee_sees_task")
     expect refusal("delete from membership where role = 'member'").contains("assignee_sees_task")
+    expect refusal("delete from assignee").contains("assignee_with_access_stays")
+    expect refusal("update membership set role = 'member'").contains("needs an admin")
   })
 }

@@ -8,6 +8,8 @@
 //   to do that, and foreign keys tie a task to its cards and its home.
 // - Combining columns loses or reorders cards. ordering.combine is proved not to.
 // - An assignee can't see their task. The rule assignee_sees_task refuses that.
+// - An assignee who still sees their task is dropped. The trigger assignee_with_access_stays
+//   refuses that.
 // - Someone's list misses or repeats a task. main.tests compares it with a model.
 // - An outsider sees or changes a board or a task. A statement can only name a table through
 //   access.stet, but a new function there could allow it. So access.tests tries each route.
