@@ -156,12 +156,16 @@ pub Admin is verbs.Caller<Text> {
   checks = ["board member", "board admin"]
 
   fn admit(take by: SignedIn<Text>, given: OnBoard, edit tx: Tx) -> Admin {
+    claim if succeeds { result.member.role is :admin and result.member.board_id == given.board }
+
     take_turn(edit tx)
     find_member(edit tx, account_id(by), given.board).as_admin()
   }
 }
 
 fn Member.as_admin(self) -> Admin {
+  claim fails == (@role is not :admin)
+
   if @role is not :admin { fail error.forbidden("Only the board's admins may do that.") }
   Admin { member: self }
 }
@@ -184,6 +188,8 @@ pub fn Admin.memberships(self) -> sql.Writable<Memberships, sql.Everyone> {
 
 // Anyone may leave, but only an admin may remove someone else.
 pub fn Member.end_membership(self, account: Id<Accounts>) -> sql.Statement {
+  claim succeeds == (account == @account_id or @role is :admin)
+
   if account != @account_id { _ = @as_admin() }
   "delete from {Memberships.rows()} where board_id = {@board_id} and account_id = {account}"
 }

@@ -42,6 +42,8 @@ fn remove_card(member: Member, edit tx: Tx, task: Id<Tasks>) {
 }
 
 fn delete_task(viewer: Viewer, edit tx: Tx) {
+  claim before db.Tx.must_change(_, _) { Viewer.belongs_to_home(viewer, _) returned true }
+
   if not viewer.belongs_to_home(edit tx) {
     fail error.forbidden("Only the members of a task's home board may delete it.")
   }
