@@ -14,14 +14,16 @@ SPEC.md is silent on these. Each says what the service does for now.
 2. A task is finished on all of its boards, or on none.
 3. Deleting a board or a column discards only the tasks that are on no other board. Every other task has a home among the boards that it's still on.
 4. Combining two columns loses no card, and keeps the order of the cards from each.
-5. Nobody is assigned to a task that they can't see, and nobody is dropped from one that they still can.
+5. Nobody is assigned to a task that they can't see, and nobody is dropped from one that they still can, except by a request to unassign them.
 6. My list has each task that's assigned to me, once, however many boards it's on.
 7. Only a board's members see or rearrange it, and only the members of a task's boards see or change the task.
+8. A task's viewer doesn't learn the names of its other boards and their columns, or what else is on them.
 
 ## Other rules
 - A board's last admin can't leave or step down.
 - Staff manage accounts, and see only the boards that they belong to. An admin may add anyone to a board without asking them.
-- A task's viewers see the ids of all of its boards and columns, but not the names of those that they don't belong to.
+- A task's viewers see the ids of all of its boards and of the columns that it's in. By assigning someone, they also learn whether that person is on any of those boards.
+- Ids count up across all boards, so their gaps show how many boards, columns and tasks were made, but not where.
 - With no `column_id`, a new or shared task goes last in the first open column, or in the finished one if it's finished. A task that's made in the finished column starts finished.
 - Sharing never finishes or reopens a task, so a column of the wrong kind gets 409.
 - A finished task goes last in each other board's finished column. Tasks that are finished together keep the order that they had on each board.

@@ -4,7 +4,7 @@ An HTTP service on Postgres, where one task can be on several teams' boards. Eac
 
 ## Running it
 
-It needs Postgres 14 or later, and creates its tables when it starts. Any number of copies can share the database.
+It needs Postgres 14 or later, and creates its tables when it starts. Any number of copies can share the database. Before upgrading a database that lacks the migration `assignee_with_access_stays`, stop the older copies, which can't unassign anyone once it has run.
 
     stet build
     export ADMIN_TOKEN=$(openssl rand -hex 16)
@@ -69,23 +69,35 @@ A *card* is a task's place on one board. A task's *viewers* are the members of a
 
 A list has up to 200 `items`, or fewer with `?limit=`. If there are more, pass its `next` as `?after=`. A refusal has an `error`, and often a `code`. What you may not see gets 404. A change that's sent again with the same `idempotency-key` header is only made once. NOTES.md has the quotas and the finer rules.
 
-Changes run one at a time, across all boards. That allowed about 400 a second on four cores with a local database. The heaviest changes, which finish or remove 10,000 tasks that are each on 20 boards, took 3 to 11 s. Other changes wait for those, and so do reads once the waiting changes hold every connection.
+Changes run one at a time, across all boards. That allowed about 400 a second on four cores with a local database. The heaviest changes, which finish or remove 10,000 tasks that are each on 20 boards, took 3 to 15 s. Other changes wait for those, and so do reads once the waiting changes hold every connection.
 
 ## What's proved, checked and tested
 
 **Proved:**
-- The order that's worked out for two combined columns has all the cards of each, in the order that they had.
-- The order that's worked out for a move has the card or column once, where it was asked for, and the rest as they were.
-- The plan for deleting a board or a column discards exactly the tasks that were found to be on no other board. Each other task that loses its home gets a new one among its remaining boards.
-- No change reads or writes a board before it has waited for its turn.
+- A move saves an order that has the card or column once, where it was asked for, and the rest as they were read.
+- A combined column is only removed after the other is saved with all the cards that were read from each, in the order that they had.
+- The positions that are written for an order put it in that order, with no ties, whatever positions were read.
+- Deleting a board or a column discards exactly the tasks that were found to be on no other board. Each other task that loses its home goes to the first of its remaining boards, as they were listed.
+- No change takes a table from src/access.stet, other than the accounts, before it has the one lock that they all share.
+- A caller is only let in as a board's admin, or allowed to remove someone else from it, if that's the role that was found for them. A request to delete a task deletes nothing unless they were found to belong to its home.
 
-The SQL that finds those cards and tasks, and that saves the orders and plans, is only tested.
+These proofs stop at the SQL. The statements that find cards, tasks and roles, that list a task's boards oldest first, and that write the positions and the plans are only tested. So is the library's lock.
 
-**Checked by the database at every commit:**
+**Checked by the database, which refuses a change that would break one:**
 - A task is on a board at most once, and its home is a board that it's on.
 - A task is in the finished column of all of its boards, or of none.
+- No two cards in a column have the same position, and nor do two columns on a board.
 - No task is discarded while it has a card, and none is left without one.
-- Every assignee belongs to one of the task's boards.
+- Every assignee belongs to one of the task's boards. One who still does is never dropped, unless the change flags them as unassigned, which only that route does.
 - Every board has an admin, one finished column and an open one.
 
-**Only tested:** who may see and change what, which board becomes the new home, where finished and reopened cards land, that an assignee who still has access is kept, each person's list, and the quotas. The tests compare the server with a plain model, try each route as an outsider, race requests, inject crashes, and run the built program at full size.
+**Only tested:** who may see and change what, apart from the above; where new, finished and reopened cards land; each person's list; the quotas; and that a change is made wholly and once.
+
+| Test | What it tries |
+|-|-|
+| src/main.tests | Four people with different boards and roles send 1,500 random requests. After each, its status and every board and list have to match a plain model. Names and titles aren't compared |
+| src/races.tests | Two people change the same tasks at once, and it has to end as the model does in one order or the other |
+| src/faults.tests | Crashes and lost messages while deleting a board or a task, removing a column or a member, and combining columns. It samples the possible faults |
+| src/task_view.tests | A task's viewer is sent the same bytes whatever its other boards and their columns are called, and whatever else is on them. NOTES.md says what they do learn. Timing isn't compared |
+| src/access.tests | Each route, as someone from another team |
+| test/ and slow/ | The built program, as two copies and at full quotas |

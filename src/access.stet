@@ -156,7 +156,9 @@ pub Admin is verbs.Caller<Text> {
   checks = ["board member", "board admin"]
 
   fn admit(take by: SignedIn<Text>, given: OnBoard, edit tx: Tx) -> Admin {
-    claim if succeeds { result.member.role is :admin and result.member.board_id == given.board }
+    claim if succeeds {
+      result.member.role is :admin and result.member.board_id == given.board
+    }
 
     take_turn(edit tx)
     find_member(edit tx, account_id(by), given.board).as_admin()

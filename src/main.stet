@@ -6,13 +6,17 @@
 // - A task is finished on only some boards. Foreign keys tie each card to its task and its column.
 // - A task that's on another board is discarded, or is left with no home. homes.plan is proved not
 //   to do that, and foreign keys tie a task to its cards and its home.
-// - Combining columns loses or reorders cards. ordering.combine is proved not to.
+// - Combining columns loses or reorders cards. The order and its positions are proved not to.
 // - An assignee can't see their task. The rule assignee_sees_task refuses that.
 // - An assignee who still sees their task is dropped. The trigger assignee_with_access_stays
 //   refuses that.
 // - Someone's list misses or repeats a task. main.tests compares it with a model.
 // - An outsider sees or changes a board or a task. A statement can only name a table through
 //   access.stet, but a new function there could allow it. So access.tests tries each route.
+// - A viewer learns about a task's other boards. SeenTasks gives out only ids and positions from
+//   those, and task_view.tests compares the replies in two worlds.
+// - A change is half made, or two overlap. Each is one transaction, and is proved to take the one
+//   lock. faults.tests and races.tests try that.
 
 import cores
 import keys
