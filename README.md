@@ -78,8 +78,8 @@ Changes run one at a time, across all boards. That allowed about 400 a second on
 - A combined column is only removed after the other is saved with all the cards that were read from each, in the order that they had.
 - The positions that are written for an order put it in that order, with no ties, whatever positions were read.
 - Deleting a board or a column discards exactly the tasks that were found to be on no other board. Each other task that loses its home goes to the first of its remaining boards, as they were listed.
-- No change takes a table from src/access.stet, other than the accounts, before it has the one lock that they all share.
-- A caller is only let in as a board's admin, or allowed to remove someone else from it, if that's the role that was found for them. A request to delete a task deletes nothing unless they were found to belong to its home.
+- No change reaches a board, or anything on one, before it has the one lock that they all share. That covers each statement that gets its table from `rows()` in src/access.stet, as all of them do.
+- A caller is only let in as a board's admin, or allowed to remove someone else from it, if that's the role that was found for them. A request to delete a task only succeeds if they were found to belong to its home.
 
 These proofs stop at the SQL. The statements that find cards, tasks and roles, that list a task's boards oldest first, and that write the positions and the plans are only tested. So is the library's lock.
 

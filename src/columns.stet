@@ -86,11 +86,17 @@ fn rename_column(admin: Admin, edit tx: Tx, column: Id<Columns>, new: Naming) ->
 data Move is Json { before: Id<Columns>? = none }
 
 fn move_column(admin: Admin, edit tx: Tx, column: Id<Columns>, move: Move) {
-  // It writes each position that `renumber` works out for the move.
+  // It writes each position that `renumber` works out for the move, and no other.
   claim if succeeds {
     last slots returned was
       and ordering.place(was.map(slot => slot.id), column, move.before) is some(moved)
       and every slot in ordering.renumber(moved, was) { save_position(_, _, slot) returned _ }
+  }
+
+  claim before save_position(_, _, slot) {
+    last slots returned was
+      and ordering.place(was.map(other => other.id), column, move.before) is some(moved)
+      and ordering.renumber(moved, was).has(slot)
   }
 
   saved = slots(edit tx, admin.member)

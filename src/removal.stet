@@ -19,12 +19,16 @@ pub fn add_routes(edit router: http.Router<Text>) {
 }
 
 fn delete_board(admin: Admin, edit tx: Tx) {
+  claim if succeeds { take_off_board(_, admin.member, _) returned _ }
+
   ids = tx.all<Id<Tasks>>("select task_id from {admin.member.cards()}")
   take_off_board(edit tx, admin.member, ids)
   tx.must_change("delete from {admin.board()}")  // Its columns and memberships go with it.
 }
 
 fn delete_column(admin: Admin, edit tx: Tx, column: Id<Columns>) {
+  claim if succeeds { take_off_board(_, admin.member, _) returned _ }
+
   removed = columns.find_removable(edit tx, admin.member, column)
   take_off_board(edit tx, admin.member, cards.in_order(edit tx, admin.member, removed))
   tx.delete(admin.columns(), removed)
@@ -43,6 +47,7 @@ fn remove_card(member: Member, edit tx: Tx, task: Id<Tasks>) {
 
 fn delete_task(viewer: Viewer, edit tx: Tx) {
   claim before db.Tx.must_change(_, _) { Viewer.belongs_to_home(viewer, _) returned true }
+  claim if succeeds { Viewer.belongs_to_home(viewer, _) returned true }
 
   if not viewer.belongs_to_home(edit tx) {
     fail error.forbidden("Only the members of a task's home board may delete it.")
