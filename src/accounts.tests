@@ -1,3 +1,4 @@
+import tasks
 import server/scenarios { anonymous }
 import ./helpers { id_of, person, staff, texts, with_server }
 
@@ -20,5 +21,20 @@ test "whoever is signed in sees their colleagues' names, and nothing else of the
     expect texts(reply, "items", "name") == ["admin", "美咲"]
     expect reply.json_at("items.0") == `{"id":1,"name":"admin"}`
     expect anonymous().get("/accounts").status() == 401
+  })
+}
+
+test "staff whose token is replaced can't take the account back by a request that they began" {
+  with_server(() => {
+    leaver = person("leaver", role: "staff")
+    path = "/accounts/{id_of(leaver)}/token"
+    (taking_back, _) = tasks.all(
+      () => leaver.with_slow_body(2s).post(path, "\{}").status(),
+      () => {
+        _ = tasks.sleep(1s)
+        expect staff().post(path, "").status() == 201
+      },
+    )
+    expect taking_back == 401
   })
 }

@@ -19,8 +19,8 @@ fn with_token(name: Str, token: Str) -> TestClient {
 pub fn staff() -> TestClient { with_token("admin", admin_token) }
 
 // Adds an account, and returns a client that's signed in to it.
-pub fn person(name: Str) -> TestClient {
-  body = json.object().put("name", name).put("role", "member").finish()
+pub fn person(name: Str, role: Str = "member") -> TestClient {
+  body = json.object().put("name", name).put("role", role).finish()
   id = staff().post("/accounts", body).int_at("id")
   with_token(name, staff().post("/accounts/{id}/token", "").text_at("token"))
 }
