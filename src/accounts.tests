@@ -1,6 +1,6 @@
 import tasks
-import server/scenarios { anonymous }
-import ./helpers { id_of, person, staff, texts, with_server }
+import server/scenarios { TestClient, anonymous }
+import ./helpers { id_of, new_board, person, staff, texts, with_server }
 
 with scenarios
 
@@ -24,17 +24,40 @@ test "whoever is signed in sees their colleagues' names, and nothing else of the
   })
 }
 
+// Begins a request, has the client's token replaced while its body is on the way, and returns the
+// request's status.
+fn send_as_token_ends(client: TestClient, method: Str, path: Str, body: Str = "\{}") -> Int {
+  replacing = "/accounts/{id_of(client)}/token"
+  (status, _) = tasks.all(
+    () => client.with_slow_body(2s).call(method, path, body).status(),
+    () => {
+      _ = tasks.sleep(1s)
+      expect staff().post(replacing, "").status() == 201
+    },
+  )
+  status
+}
+
 test "staff whose token is replaced can't take the account back by a request that they began" {
   with_server(() => {
     leaver = person("leaver", role: "staff")
-    path = "/accounts/{id_of(leaver)}/token"
-    (taking_back, _) = tasks.all(
-      () => leaver.with_slow_body(2s).post(path, "\{}").status(),
-      () => {
-        _ = tasks.sleep(1s)
-        expect staff().post(path, "").status() == 201
-      },
-    )
-    expect taking_back == 401
+    expect send_as_token_ends(leaver, "POST", "/accounts/{id_of(leaver)}/token") == 401
+  })
+}
+
+// There's a route here for each kind of caller in access.stet.
+test "no change is made under a token that has ended since the request began" {
+  (method, path, body) = each(
+    ("POST", "/accounts", `{"name":"Spare","role":"staff"}`),
+    ("POST", "/boards", `{"name":"Mine"}`),
+    ("POST", "/boards/1/tasks", `{"title":"b"}`),
+    ("PATCH", "/boards/1", `{"name":"Mine"}`),
+    ("PATCH", "/tasks/1", `{"title":"b"}`),
+  )
+  with_server(() => {
+    leaver = person("leaver", role: "staff")
+    board = new_board(leaver, "Europe")
+    _ = board.add("a", board.to_do)
+    expect send_as_token_ends(leaver, method, path, body) == 401
   })
 }

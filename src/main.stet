@@ -25,6 +25,7 @@ import system
 import server/config
 import server/db { Db, Tx }
 import server/http
+import server/owned
 import server/tables
 import ./access { Role }
 import ./accounts
@@ -42,6 +43,9 @@ import ./task_routes
 
 // No change reaches a board, or anything on one, until it has the lock that they all share.
 claim before tables.Shared.rows() inside db.change, db.snapshot { access.take_turn returned _ }
+
+// The same goes for staff who change an account, so a token can't end in the middle of a change.
+claim before owned.Whole.for_staff(_, _) inside db.change { access.take_turn returned _ }
 
 fn add_routes(edit router: http.Router<Text>) {
   accounts.add_routes(edit router)
