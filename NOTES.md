@@ -18,6 +18,7 @@ SPEC.md is silent on these. Each says what the service does for now.
 6. My list has each task that's assigned to me, once, however many boards it's on.
 7. Only a board's members see or rearrange it, and only the members of a task's boards see or change the task.
 8. A task's viewer doesn't learn the names of its other boards and their columns, or what else is on them.
+9. Once a token has been replaced, no change is made under it, even one that was sent earlier.
 
 ## Other rules
 - A board's last admin can't leave or step down.

@@ -10,5 +10,6 @@ limits src/main.stet
   nobody may use db.unchecked
 
   // Every other route takes one of src/access's callers, which wait for their turn.
-  only src/accounts may use http.SignedIn.admit, http.Staff.admit
+  only src/accounts may use http.SignedIn.admit
+  nobody may use http.Staff.admit
   only src/access may use owned.any_tenant

@@ -22,24 +22,39 @@ pub Role is Json
 pub Role is Row
 
 // The first migration adds this account, which is staff.
-const admin_id: Str = "1"
+const admin_id = Id<Accounts>(1)
 
-data TokenOwner is Row { id: Int, role: Role }
+// Whose token a request came with. The admin's setting has no stored hash.
+pub type Credential { pub readonly account_id: Id<Accounts>, token_hash: [u8; 32]? }
+
+fn Credential.name(self) -> Text { "{@account_id}" }
+
+data TokenOwner is Row { id: Id<Accounts>, role: Role }
 
 // The admin's token is a setting. Every other is stored, as its hash.
-pub fn sign_in(request: http.SignInRequest, admin_token: keys.Key) -> auth.SignIn<Text> {
+pub fn sign_in(request: http.SignInRequest, admin_token: keys.Key) -> auth.SignIn<Credential> {
   proof = auth.verify_key("ADMIN_TOKEN", request.bearer(), admin_token) catch e {
     return auth.key_unavailable(e)
   }
 
   if proof is not none {
-    return auth.by_proof_lookup(proof, _ => :found(copy admin_id, Int(Role.staff)))
+    admin = Credential { account_id: admin_id, token_hash: none }
+    return auth.by_proof_lookup_with_id(proof, _ => :found(admin, Int(Role.staff)), Credential.name)
   }
 
-  auth.by_hash(request.bearer(), hash => {
-    owner = Accounts.whole().find_by_token<TokenOwner>("token_hash", hash) else return :unknown
-    :found("{owner.id}", Int(owner.role))
-  })
+  auth.by_hash_with_id(request.bearer(), find_token_owner, Credential.name)
+}
+
+fn find_token_owner(take hash: [u8; 32]) -> auth.LookupResult<Credential> {
+  owner = Accounts.whole().find_by_token<TokenOwner>("token_hash", hash) else return :unknown
+  :found(Credential { account_id: owner.id, token_hash: hash }, Int(owner.role))
+}
+
+// Fails with 401 if the token has been replaced since the request was signed in.
+fn Credential.confirm(self, edit tx: Tx) {
+  hash = @token_hash else return
+  owner = Accounts.whole().any_owner_lookup_in<TokenOwner>(edit tx, "token_hash", hash)
+  if owner is none { fail error.new(401, "That token has ended.") }
 }
 
 pub type Accounts {}
@@ -59,46 +74,59 @@ pub data Person is Json, Row { id: Id<Accounts>, name: Text }
 
 pub fn people() -> sql.Rows<Person> { Accounts.readable() }
 
-pub fn accounts_for_staff(staff: Staff<Text>) -> sql.Writable<Accounts, sql.Everyone> {
-  Accounts.whole().for_staff(staff)
-}
-
-pub fn account_id(caller: SignedIn<Text>) -> Id<Accounts> {
-  Id<Accounts>(caller.id.to_int() else panic("sign_in names each caller by their account's id"))
-}
-
 // ## Taking turns
 
 // The library locks a tenant, and the whole team is the only one.
 type Team {}
 Team is auth.TenantKind { name = "team" }
 
-// Waits for any other change to the boards, in any copy of the server, and holds off the rest until
-// the commit. So what a change reads after this is still true when it's saved. A query doesn't
-// wait.
+// Waits for any other change, in any copy of the server, and holds off the rest until the commit.
+// So what a change reads after this is still true when it's saved, including that the caller's
+// token is good. A query doesn't wait.
 //
 // There's one lock for all boards, since a change only learns which it will reach by reading its
 // tasks. Serializable transactions don't suit shared tasks: in test/two_copies.py they deadlock,
 // and run out of retries.
-fn take_turn(edit tx: Tx) {
+fn take_turn(edit tx: Tx, caller: Credential) {
   // It returns only once it has the lock, and that's the same one whoever is calling.
   claim if succeeds {
     any db.Tx.lock<Team>(_, tenant) returned _ { tenant.id == "everyone" }
   }
 
+  // The token is confirmed after the wait, since it may have ended during it.
+  claim if succeeds { Credential.confirm(caller, _) returned _ }
+  claim before Credential.confirm(_, _) { db.Tx.lock<Team>(_, _) returned _ }
+
   tx.lock(owned.any_tenant<Team>("everyone"))
+  caller.confirm(edit tx)
 }
 
 // Anyone who is signed in. Like each kind of caller below, they're admitted once it's their turn.
 pub check Colleague { account_id: Id<Accounts> }
 
-pub Colleague is verbs.Caller<Text> {
+pub Colleague is verbs.Caller<Credential> {
   checks = []
 
-  fn admit(take by: SignedIn<Text>, _: (), edit tx: Tx) -> Colleague {
-    take_turn(edit tx)
-    Colleague { account_id: account_id(by) }
+  fn admit(take by: SignedIn<Credential>, _: (), edit tx: Tx) -> Colleague {
+    take_turn(edit tx, by.id)
+    Colleague { account_id: by.id.account_id }
   }
+}
+
+// Staff, who manage the accounts.
+pub check Manager { staff: Staff<Credential> }
+
+pub Manager is verbs.Caller<Credential> {
+  checks = []
+
+  fn admit(take by: Staff<Credential>, _: (), edit tx: Tx) -> Manager {
+    take_turn(edit tx, by.id)
+    Manager { staff: by }
+  }
+}
+
+pub fn Manager.accounts(self) -> sql.Writable<Accounts, sql.Everyone> {
+  Accounts.whole().for_staff(@staff)
 }
 
 // ## Boards
@@ -133,12 +161,12 @@ pub check Member { pub account_id: Id<Accounts>, pub board_id: Id<Boards>, pub r
 
 pub data OnBoard { board: Id<Boards> }
 
-pub Member is verbs.Caller<Text> {
+pub Member is verbs.Caller<Credential> {
   checks = ["board member"]
 
-  fn admit(take by: SignedIn<Text>, given: OnBoard, edit tx: Tx) -> Member {
-    take_turn(edit tx)
-    find_member(edit tx, account_id(by), given.board)
+  fn admit(take by: SignedIn<Credential>, given: OnBoard, edit tx: Tx) -> Member {
+    take_turn(edit tx, by.id)
+    find_member(edit tx, by.id.account_id, given.board)
   }
 }
 
@@ -152,16 +180,16 @@ fn find_member(edit tx: Tx, account: Id<Accounts>, board_id: Id<Boards>) -> Memb
 // A member who runs the board. Its other members get 403.
 pub check Admin { pub member: Member }
 
-pub Admin is verbs.Caller<Text> {
+pub Admin is verbs.Caller<Credential> {
   checks = ["board member", "board admin"]
 
-  fn admit(take by: SignedIn<Text>, given: OnBoard, edit tx: Tx) -> Admin {
+  fn admit(take by: SignedIn<Credential>, given: OnBoard, edit tx: Tx) -> Admin {
     claim if succeeds {
       result.member.role is :admin and result.member.board_id == given.board
     }
 
-    take_turn(edit tx)
-    find_member(edit tx, account_id(by), given.board).as_admin()
+    take_turn(edit tx, by.id)
+    find_member(edit tx, by.id.account_id, given.board).as_admin()
   }
 }
 
@@ -321,12 +349,12 @@ pub check Viewer { pub account_id: Id<Accounts>, pub task_id: Id<Tasks> }
 
 pub data OfTask { task: Id<Tasks> }
 
-pub Viewer is verbs.Caller<Text> {
+pub Viewer is verbs.Caller<Credential> {
   checks = ["member of one of the task's boards"]
 
-  fn admit(take by: SignedIn<Text>, given: OfTask, edit tx: Tx) -> Viewer {
-    take_turn(edit tx)
-    find_viewer(edit tx, account_id(by), given.task)
+  fn admit(take by: SignedIn<Credential>, given: OfTask, edit tx: Tx) -> Viewer {
+    take_turn(edit tx, by.id)
+    find_viewer(edit tx, by.id.account_id, given.task)
   }
 }
 

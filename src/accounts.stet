@@ -4,13 +4,13 @@ import json { Json }
 import sql { Row }
 import server/auth
 import server/db { Page, Tx }
-import server/http { Created, SignedIn, Staff }
+import server/http { Created, SignedIn }
 import server/row
 import server/verbs { Verbs }
-import ./access { Person, Role }
+import ./access { Credential, Manager, Person, Role }
 import ./sizes { Name, Paging }
 
-pub fn add_routes(edit router: http.Router<Text>) {
+pub fn add_routes(edit router: http.Router<Credential>) {
   router.read("GET /me", show_me)
   router.read("GET /accounts", list_people)
   router.change("POST /accounts", add_account)
@@ -19,29 +19,27 @@ pub fn add_routes(edit router: http.Router<Text>) {
   router.change("POST /accounts/:id/token", replace_token, key: :ignored)
 }
 
-fn show_me(caller: SignedIn<Text>) -> Person {
-  error.found(db.find<Person>(access.people(), access.account_id(caller)))
+fn show_me(caller: SignedIn<Credential>) -> Person {
+  error.found(db.find<Person>(access.people(), caller.id.account_id))
 }
 
-fn list_people(_: SignedIn<Text>, paging: Paging) -> Page<Person> {
+fn list_people(_: SignedIn<Credential>, paging: Paging) -> Page<Person> {
   db.page<Person>(access.people(), "id", paging.page())
 }
 
 data NewAccount is Json { name: Name, role: Role }
 data Added is Json, Row { id: Int }
 
-fn add_account(staff: Staff<Text>, edit tx: Tx, new: NewAccount) -> Created<Added> {
+fn add_account(manager: Manager, edit tx: Tx, new: NewAccount) -> Created<Added> {
   Created(row.required(tx.execute_one<Added>("""
-    insert into {access.accounts_for_staff(staff)} (name, role) values ({new.name}, {new.role})
+    insert into {manager.accounts()} (name, role) values ({new.name}, {new.role})
     returning *
     """)))
 }
 
 // The account's last token stops working. `must_change` fails with 404 if no row matches.
-fn replace_token(staff: Staff<Text>, edit tx: Tx, id: Int) -> http.Response {
+fn replace_token(manager: Manager, edit tx: Tx, id: Int) -> http.Response {
   token = auth.new_token()
-  tx.must_change(
-    "update {access.accounts_for_staff(staff)} set token_hash = {token.hash} where id = {id}"
-  )
+  tx.must_change("update {manager.accounts()} set token_hash = {token.hash} where id = {id}")
   http.json_with_token(201, "token", token)
 }

@@ -5,11 +5,11 @@ import server/http
 import server/row
 import server/row_ids { Id }
 import server/verbs { Verbs }
-import ./access { Accounts, SeenTasks, Viewer }
+import ./access { Accounts, Credential, SeenTasks, Viewer }
 import ./sizes { Quota }
 import ./task_view { TaskView }
 
-pub fn add_routes(edit router: http.Router<Text>) {
+pub fn add_routes(edit router: http.Router<Credential>) {
   router.change("PUT /tasks/:task/assignees/:account", assign)
   router.change("DELETE /tasks/:task/assignees/:account", unassign)
 }

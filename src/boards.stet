@@ -6,11 +6,11 @@ import server/http { Created }
 import server/row
 import server/row_ids { Id }
 import server/verbs { Verbs }
-import ./access { Admin, BoardRole, Boards, Colleague, Member }
+import ./access { Admin, BoardRole, Boards, Colleague, Credential, Member }
 import ./columns { Column }
 import ./sizes { Name, Paging, Quota }
 
-pub fn add_routes(edit router: http.Router<Text>) {
+pub fn add_routes(edit router: http.Router<Credential>) {
   router.query("GET /boards", list_boards)
   router.change("POST /boards", add_board)
   router.query("GET /boards/:board", show_board)

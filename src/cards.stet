@@ -7,14 +7,14 @@ import server/http { Created }
 import server/row
 import server/row_ids { Id }
 import server/verbs { Verbs }
-import ./access { Boards, Cards, Columns, Member, Tasks, Viewer }
+import ./access { Boards, Cards, Columns, Credential, Member, Tasks, Viewer }
 import ./columns { Column }
 import ./finishing
 import ./ordering { Slot }
 import ./sizes { Paging, Quota }
 import ./task_view { TaskView }
 
-pub fn add_routes(edit router: http.Router<Text>) {
+pub fn add_routes(edit router: http.Router<Credential>) {
   router.query("GET /boards/:board/columns/:column/cards", list_cards)
   router.change("POST /boards/:board/cards", share_task)
   router.change("POST /boards/:board/cards/:task/move", move_card)

@@ -7,11 +7,11 @@ import server/http { Created }
 import server/row
 import server/row_ids { Id }
 import server/verbs { Verbs }
-import ./access { Admin, Columns, Member }
+import ./access { Admin, Columns, Credential, Member }
 import ./ordering { Slot }
 import ./sizes { Name, Quota }
 
-pub fn add_routes(edit router: http.Router<Text>) {
+pub fn add_routes(edit router: http.Router<Credential>) {
   router.change("POST /boards/:board/columns", add_column)
   router.change("PATCH /boards/:board/columns/:column", rename_column)
   router.change("POST /boards/:board/columns/:column/move", move_column)

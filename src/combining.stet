@@ -6,13 +6,13 @@ import server/db { Tx }
 import server/http
 import server/row_ids { Id }
 import server/verbs { Verbs }
-import ./access { Admin, Columns }
+import ./access { Admin, Columns, Credential }
 import ./cards
 import ./columns { Column }
 import ./finishing
 import ./ordering
 
-pub fn add_routes(edit router: http.Router<Text>) {
+pub fn add_routes(edit router: http.Router<Credential>) {
   router.change("POST /boards/:board/columns/:column/combine", combine_columns)
 }
 

@@ -2,10 +2,10 @@
 import server/db { Tx }
 import server/http
 import server/verbs { Verbs }
-import ./access { SeenTasks, Viewer }
+import ./access { Credential, SeenTasks, Viewer }
 import ./task_view { TaskView }
 
-pub fn add_routes(edit router: http.Router<Text>) {
+pub fn add_routes(edit router: http.Router<Credential>) {
   router.change("POST /tasks/:task/finish", finish_task)
   router.change("POST /tasks/:task/reopen", reopen_task)
 }

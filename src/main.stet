@@ -15,6 +15,8 @@
 //   access.stet, but a new function there could allow it. So access.tests tries each route.
 // - A viewer learns about a task's other boards. SeenTasks gives out only ids and positions from
 //   those, and task_view.tests compares the replies in two worlds.
+// - A change is made under a token that has been replaced. Each is proved to confirm its token once
+//   it has the lock, and accounts.tests tries that.
 // - A change is half made, or two overlap. Each is one transaction, and is proved to take the one
 //   lock. faults.tests and races.tests try that.
 
@@ -27,7 +29,7 @@ import server/db { Db, Tx }
 import server/http
 import server/owned
 import server/tables
-import ./access { Role }
+import ./access { Credential, Role }
 import ./accounts
 import ./assignees
 import ./boards
@@ -47,7 +49,7 @@ claim before tables.Shared.rows() inside db.change, db.snapshot { access.take_tu
 // The same goes for staff who change an account, so a token can't end in the middle of a change.
 claim before owned.Whole.for_staff(_, _) inside db.change { access.take_turn returned _ }
 
-fn add_routes(edit router: http.Router<Text>) {
+fn add_routes(edit router: http.Router<Credential>) {
   accounts.add_routes(edit router)
   boards.add_routes(edit router)
   columns.add_routes(edit router)

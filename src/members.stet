@@ -7,11 +7,11 @@ import server/http
 import server/row
 import server/row_ids { Id }
 import server/verbs { Verbs }
-import ./access { Accounts, Admin, BoardRole, Member, Person, Tasks }
+import ./access { Accounts, Admin, BoardRole, Credential, Member, Person, Tasks }
 import ./assignees
 import ./sizes { Paging, Quota }
 
-pub fn add_routes(edit router: http.Router<Text>) {
+pub fn add_routes(edit router: http.Router<Credential>) {
   router.query("GET /boards/:board/members", list_members)
   router.change("PUT /boards/:board/members/:account", set_member)
   router.change("DELETE /boards/:board/members/:account", remove_member)

@@ -4,11 +4,13 @@ import server/db { Page, Tx }
 import server/http
 import server/row_ids { Id }
 import server/verbs { Verbs }
-import ./access { Colleague, Tasks }
+import ./access { Colleague, Credential, Tasks }
 import ./sizes { Paging }
 import ./task_view { TaskView }
 
-pub fn add_routes(edit router: http.Router<Text>) { router.query("GET /me/tasks", list_my_tasks) }
+pub fn add_routes(edit router: http.Router<Credential>) {
+  router.query("GET /me/tasks", list_my_tasks)
+}
 
 data Filter is http.Query { is_finished: Bool? = none }
 data Entry is Row { id: Id<Tasks> }

@@ -4,14 +4,14 @@ import server/db { Tx }
 import server/http
 import server/row_ids { Id }
 import server/verbs { Verbs }
-import ./access { Admin, Columns, Member, SeenTasks, Tasks, Viewer }
+import ./access { Admin, Columns, Credential, Member, SeenTasks, Tasks, Viewer }
 import ./assignees
 import ./cards
 import ./columns
 import ./homes { NewHome, Whereabouts }
 import ./task_view
 
-pub fn add_routes(edit router: http.Router<Text>) {
+pub fn add_routes(edit router: http.Router<Credential>) {
   router.change("DELETE /boards/:board", delete_board)
   router.change("DELETE /boards/:board/columns/:column", delete_column)
   router.change("DELETE /boards/:board/cards/:task", remove_card)

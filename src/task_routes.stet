@@ -6,13 +6,13 @@ import server/http { Created }
 import server/row
 import server/row_ids { Id }
 import server/verbs { Verbs }
-import ./access { Columns, Member, Viewer }
+import ./access { Columns, Credential, Member, Viewer }
 import ./cards
 import ./columns
 import ./sizes { Description, Title }
 import ./task_view { TaskView }
 
-pub fn add_routes(edit router: http.Router<Text>) {
+pub fn add_routes(edit router: http.Router<Credential>) {
   router.change("POST /boards/:board/tasks", add_task)
   router.query("GET /tasks/:task", show_task)
   router.change("PATCH /tasks/:task", edit_task)
