@@ -13,14 +13,15 @@ from service import add_person, call, running
 SHARED = int(sys.argv[1]) if len(sys.argv) > 1 else 500
 
 # Ann is account 2. Board 1 has 10,000 tasks, and the shared ones are on boards 2 to 20 too. Those
-# are assigned to Ann and 19 others, who are on no board past 3. Board b's columns are 1000 * b + 1
-# and so on, and its third is the finished one.
+# are assigned to Ann and 19 others, who are on no board past 3. All 20 boards have about 1,000
+# members. Board b's columns are 1000 * b + 1 and so on, and its third is the finished one.
 FILL = f"""
 insert into account (name, role) select 'person ' || n, 'member' from generate_series(3, 1002) n;
 insert into board (name, created_by) select 'board ' || n, 2 from generate_series(1, 1000) n;
 insert into membership select id, 2, 'admin' from board;
 insert into membership select 1, n, 'member' from generate_series(3, 1001) n;
 insert into membership select b, n, 'member' from generate_series(2, 3) b, generate_series(4, 21) n;
+insert into membership select b, n, 'member' from generate_series(2, 20) b, generate_series(22, 1001) n;
 insert into board_column (id, board_id, name, is_finished, position)
   select 1000 * b + n, b, 'column ' || n, n = 3, n
   from generate_series(1, 1000) b, generate_series(1, 100) n where b <= 20 or n <= 3;
@@ -68,7 +69,10 @@ def listed_ids(path):
 
 with running():
     _, token = add_person("ann")
+    started = time.monotonic()
     sql(FILL)
+    fill_time = time.monotonic() - started
+    print(f"{fill_time:6.2f} s  to store the rows", flush=True)
 
     expect_quota("boards_per_creator", "POST", "/boards", {"name": "more"})
     expect_quota("members_per_board", "PUT", "/boards/1/members/1002", {"role": "member"})
@@ -93,7 +97,9 @@ with running():
     assert listed_ids("/boards/1/columns/1003/cards") == [10000, *range(1, 10000)]
     assert count("card where not is_finished") == 0
 
+    started = time.monotonic()
     expect(204, "DELETE", "/boards/1/members/3")
+    assert time.monotonic() - started < fill_time / 2
     assert count("assignee") == 19 * SHARED
     expect(204, "DELETE", "/boards/1/cards/1")
     expect(204, "DELETE", "/boards/1")
