@@ -1,6 +1,9 @@
 #!/usr/bin/env python3
 """Fills every quota, and then makes the heaviest requests and prints how long each took.
 
+Every other change waits for such a request, so its work should only grow with the rows that it
+touches. None may take half as long as storing all of the rows did, which suits any machine.
+
 The argument says how many of a full board's tasks are as large and as widely shared as a task can be.
 """
 import os
@@ -48,8 +51,10 @@ def count(rows):
 def expect(status, method, path, body=None):
     started = time.monotonic()
     got, reply = call(token, method, path, body)
-    print(f"{time.monotonic() - started:6.2f} s  {got} {method} {path}", flush=True)
+    took = time.monotonic() - started
+    print(f"{took:6.2f} s  {got} {method} {path}", flush=True)
     assert got == status, reply
+    assert took < fill_time / 2, "its work seems to grow faster than the data"
     return reply
 
 
@@ -97,9 +102,7 @@ with running():
     assert listed_ids("/boards/1/columns/1003/cards") == [10000, *range(1, 10000)]
     assert count("card where not is_finished") == 0
 
-    started = time.monotonic()
     expect(204, "DELETE", "/boards/1/members/3")
-    assert time.monotonic() - started < fill_time / 2
     assert count("assignee") == 19 * SHARED
     expect(204, "DELETE", "/boards/1/cards/1")
     expect(204, "DELETE", "/boards/1")
