@@ -294,14 +294,18 @@ pub fn Member.cards(self) -> sql.Writable<Cards, sql.Everyone> {
 // to all of its boards, so this reaches its cards even on those that the caller doesn't belong to.
 pub check SeenTasks { pub ids: List<Id<Tasks>> }
 
-// Fails with 404 unless the account sees every one of these tasks.
-fn see_as(edit tx: Tx, account: Id<Accounts>, take ids: List<Id<Tasks>>) -> SeenTasks {
+fn sees_all(edit tx: Tx, account: Id<Accounts>, ids: [Id<Tasks>]) -> Bool {
   seen = tx.one<Int>("""
     select count(distinct card.task_id)
     from {Cards.rows()} join {Memberships.rows()} on membership.board_id = card.board_id
     where card.task_id = any({ids}) and membership.account_id = {account}
     """)
-  if row.required(seen) != ids.size { fail error.not_found() }
+  row.required(seen) == ids.size
+}
+
+// Fails with 404 unless the account sees every one of these tasks.
+fn see_as(edit tx: Tx, account: Id<Accounts>, take ids: List<Id<Tasks>>) -> SeenTasks {
+  if not sees_all(edit tx, account, ids) { fail error.not_found() }
   SeenTasks { ids }
 }
 
@@ -369,6 +373,10 @@ pub fn Member.as_viewer(self, edit tx: Tx, task_id: Id<Tasks>) -> Viewer {
 
 pub fn Viewer.task(self) -> SeenTasks { SeenTasks { ids: [@task_id] } }
 
+pub fn Viewer.is_also_seen_by(self, edit tx: Tx, account: Id<Accounts>) -> Bool {
+  sees_all(edit tx, account, [@task_id])
+}
+
 pub fn Viewer.belongs_to_home(self, edit tx: Tx) -> Bool {
   role = tx.one<BoardRole>("""
     select membership.role
@@ -406,14 +414,17 @@ pub fn SeenTasks.assignees(self) -> sql.Writable<Assignees, sql.Everyone> {
   Assignees.rows().where("task_id = any({@ids})")
 }
 
-pub data Audience is Row { task_id: Id<Tasks>, account_id: Id<Accounts> }
-
-// Who sees each of the tasks. Someone has a row for each board that they see it on.
-pub fn SeenTasks.audience(self) -> sql.Rows<Audience> {
-  """
-    select card.task_id, membership.account_id
-    from {@cards()} join {Memberships.rows()} on membership.board_id = card.board_id
-    """
+// The assignees who are on none of their task's boards.
+//
+// The second subquery looks up one person on one board. As a join, it would let Postgres first list
+// every member of every board for each task, which can be 200 million rows.
+pub fn SeenTasks.assignees_without_access(self) -> sql.Writable<Assignees, sql.Everyone> {
+  @assignees().where("""
+    not exists (
+      select 1 from {Cards.rows()} where card.task_id = assignee.task_id and exists (
+        select 1 from {Memberships.rows()}
+        where membership.board_id = card.board_id and membership.account_id = assignee.account_id))
+    """)
 }
 
 pub fn Member.cards_assigned_to(self, account: Id<Accounts>) -> sql.Rows<Cards> {

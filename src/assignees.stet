@@ -15,8 +15,7 @@ pub fn add_routes(edit router: http.Router<Credential>) {
 }
 
 fn assign(viewer: Viewer, edit tx: Tx, account: Id<Accounts>) -> TaskView {
-  audience = viewer.task().audience()
-  if tx.one<Int>("select 1 from {audience} audience where account_id = {account} limit 1") is none {
+  if not viewer.is_also_seen_by(edit tx, account) {
     fail error.conflict("That person isn't on any of the task's boards.", code: "no_access")
   }
 
@@ -39,9 +38,5 @@ fn unassign(viewer: Viewer, edit tx: Tx, account: Id<Accounts>) {
 
 // Unassigns whoever no longer sees one of these tasks. Call it after removing a card or a member.
 pub fn drop_those_without_access(edit tx: Tx, seen: SeenTasks) {
-  tx.execute("""
-    delete from {seen.assignees()} where not exists (
-      select 1 from {seen.audience()} audience
-      where audience.task_id = assignee.task_id and audience.account_id = assignee.account_id)
-    """)
+  tx.execute("delete from {seen.assignees_without_access()}")
 }
