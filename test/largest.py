@@ -6,12 +6,10 @@ touches. None may take half as long as storing all of the rows did, which suits 
 
 The argument says how many of a full board's tasks are as large and as widely shared as a task can be.
 """
-import os
-import subprocess
 import sys
 import time
 
-from service import add_person, call, running
+from service import add_person, call, running, sql
 
 SHARED = int(sys.argv[1]) if len(sys.argv) > 1 else 500
 
@@ -37,11 +35,6 @@ insert into card (task_id, board_id, column_id, is_finished, position)
   order by b, t;
 insert into assignee select t, n from generate_series(1, {SHARED}) t, generate_series(2, 21) n;
 """
-
-
-def sql(statements):
-    command = ["psql", os.environ["DATABASE_URL"], "-XAtq", "-v", "ON_ERROR_STOP=1", "-c", statements]
-    return subprocess.run(command, check=True, stdout=subprocess.PIPE, text=True).stdout.strip()
 
 
 def count(rows):

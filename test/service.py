@@ -1,4 +1,4 @@
-"""What the scripts share: starting the built program, and calling it."""
+"""What the scripts share: starting the built program, calling it, and reaching its database."""
 import contextlib
 import http.client
 import json
@@ -21,8 +21,8 @@ def call(token, method, path, body=None, port=PORT):
 
 
 @contextlib.contextmanager
-def running(port=PORT):
-    settings = dict(os.environ, ADMIN_TOKEN=ADMIN_TOKEN, PORT=str(port))
+def running(port=PORT, **overrides):
+    settings = dict(os.environ, ADMIN_TOKEN=ADMIN_TOKEN, PORT=str(port), **overrides)
     server = subprocess.Popen([os.environ["PROGRAM"]], env=settings)
     try:
         deadline = time.monotonic() + 60
@@ -47,3 +47,8 @@ def add_person(name):
     _, account = call(ADMIN_TOKEN, "POST", "/accounts", {"name": name, "role": "member"})
     _, issued = call(ADMIN_TOKEN, "POST", f"/accounts/{account['id']}/token")
     return account["id"], issued["token"]
+
+
+def sql(statements):
+    command = ["psql", os.environ["DATABASE_URL"], "-XAtq", "-v", "ON_ERROR_STOP=1", "-c", statements]
+    return subprocess.run(command, check=True, stdout=subprocess.PIPE, text=True).stdout.strip()
