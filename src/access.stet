@@ -290,9 +290,15 @@ pub fn Member.cards(self) -> sql.Writable<Cards, sql.Everyone> {
   Cards.rows().restrict_to("board_id = {@board_id}")
 }
 
+// Postgres may run a statement under a plan that it made for a short list of ids, and then search
+// the list again for each row. So no statement gets more than this many, which is also a full page.
+const batch_size = 200
+
+type Batch = List<Id<Tasks>> where it.size <= batch_size
+
 // Tasks that the caller sees, because each is on a board of theirs. A change to a task follows it
 // to all of its boards, so this reaches its cards even on those that the caller doesn't belong to.
-pub check SeenTasks { pub ids: List<Id<Tasks>> }
+pub check SeenTasks { pub ids: Batch }
 
 fn sees_all(edit tx: Tx, account: Id<Accounts>, ids: [Id<Tasks>]) -> Bool {
   seen = tx.one<Int>("""
