@@ -156,5 +156,29 @@ pub Migrations is db.Schema {
           for each statement execute function keep_assignees_with_access()
         """,
     ).block_rollback(),
+    // The same check, which now looks up one person on one board. With joins, Postgres could read
+    // every card of each board that they belong to, for each batch of tasks. Only a bug can break
+    // it, so it raises a plain error, which a client gets as 500.
+    db.step(
+      "look_up_dropped_assignees",
+      """
+        create or replace function keep_assignees_with_access() returns trigger
+        language plpgsql as $$
+        declare
+          is_broken boolean;
+        begin
+          execute '
+            select count(*) > 0 from dropped where not is_unassigned and exists (
+              select 1 from card where card.task_id = dropped.task_id and exists (
+                select 1 from membership
+                where board_id = card.board_id and account_id = dropped.account_id))'
+            into is_broken;
+          if is_broken then
+            raise using errcode = '23R01', constraint = 'assignee_with_access_stays';
+          end if;
+          return null;
+        end $$
+        """,
+    ),
   ]
 }

@@ -1,4 +1,5 @@
 // No route should send these writes. If one ever does, the database has to refuse it.
+import error
 import sql
 import server/scenarios
 import server/test_db
@@ -52,5 +53,16 @@ test "the database refuses each write that would break a rule" {
     expect refusal("delete from membership where role = 'member'").contains("assignee_sees_task")
     expect refusal("delete from assignee").contains("assignee_with_access_stays")
     expect refusal("update membership set role = 'member'").contains("needs an admin")
+  })
+}
+
+test "dropping an assignee who has access is reported as the server's fault" {
+  with_server(() => {
+    ann = person("ann")
+    board = new_board(ann, "Europe")
+    assign(board.add("a", board.to_do), [ann])
+    with db.Pool = db.new_pool(), db.Db = test_db.of_scene() {
+      expect db.execute("delete from assignee") fails error.Error { status: 500, .. }
+    }
   })
 }
