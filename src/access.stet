@@ -13,6 +13,7 @@ import server/row
 import server/row_ids { Id }
 import server/tables
 import server/verbs
+import ./sizes { batch_size }
 
 // ## Accounts
 
@@ -290,17 +291,13 @@ pub fn Member.cards(self) -> sql.Writable<Cards, sql.Everyone> {
   Cards.rows().restrict_to("board_id = {@board_id}")
 }
 
-// Postgres may run a statement under a plan that it made for a short list of ids, and then search
-// the list again for each row. So no statement gets more than this many, which is also a full page.
-const batch_size = 200
-
-type Batch = List<Id<Tasks>> where it.size <= batch_size
+pub type Batch = List<Id<Tasks>> where it.size <= batch_size
 
 // Tasks that the caller sees, because each is on a board of theirs. A change to a task follows it
 // to all of its boards, so this reaches its cards even on those that the caller doesn't belong to.
 pub check SeenTasks { pub ids: Batch }
 
-fn sees_all(edit tx: Tx, account: Id<Accounts>, ids: [Id<Tasks>]) -> Bool {
+fn sees_all(edit tx: Tx, account: Id<Accounts>, ids: Batch) -> Bool {
   seen = tx.one<Int>("""
     select count(distinct card.task_id)
     from {Cards.rows()} join {Memberships.rows()} on membership.board_id = card.board_id
@@ -310,17 +307,24 @@ fn sees_all(edit tx: Tx, account: Id<Accounts>, ids: [Id<Tasks>]) -> Bool {
 }
 
 // Fails with 404 unless the account sees every one of these tasks.
-fn see_as(edit tx: Tx, account: Id<Accounts>, take ids: List<Id<Tasks>>) -> SeenTasks {
+fn see_as(edit tx: Tx, account: Id<Accounts>, take ids: Batch) -> SeenTasks {
   if not sees_all(edit tx, account, ids) { fail error.not_found() }
   SeenTasks { ids }
 }
 
-pub fn see(edit tx: Tx, caller: Colleague, take ids: List<Id<Tasks>>) -> SeenTasks {
+pub fn see(edit tx: Tx, caller: Colleague, take ids: Batch) -> SeenTasks {
   see_as(edit tx, caller.account_id, ids)
 }
 
-pub fn Member.see(self, edit tx: Tx, take ids: List<Id<Tasks>>) -> SeenTasks {
+pub fn Member.see(self, edit tx: Tx, take ids: Batch) -> SeenTasks {
   see_as(edit tx, @account_id, ids)
+}
+
+// Like `see`, for any number of tasks.
+pub fn Member.see_in_batches(self, edit tx: Tx, ids: [Id<Tasks>]) -> List<SeenTasks> {
+  var batches = List<SeenTasks>()
+  for batch in ids.chunks(batch_size) { batches.push(@see(edit tx, copy batch)) }
+  batches
 }
 
 pub fn SeenTasks.tasks(self) -> sql.Writable<Tasks, sql.Everyone> {
@@ -335,11 +339,22 @@ fn SeenTasks.columns(self) -> sql.Rows<Columns> {
   Columns.rows().where("board_id in (select card.board_id from {@cards()})").read_only()
 }
 
-pub data ColumnPosition is Row { column_id: Id<Columns>, position: Int }
+pub data Origin is Row {
+  task_id: Id<Tasks>,
+  board_id: Id<Boards>,
+  column_position: Int,
+  position: Int,
+}
 
-// The order of the columns on the tasks' boards. Their names stay private to each board's members.
-pub fn SeenTasks.column_positions(self) -> sql.Rows<ColumnPosition> {
-  "select id as column_id, position from {@columns()}"
+// Where the tasks' open or finished cards are. Their columns' names stay private to each board.
+// The subquery has to be a lookup, whereas a join could read every card of each column.
+pub fn SeenTasks.origins(self, is_finished: Bool) -> sql.Rows<Origin> {
+  """
+    select task_id, board_id, position, (
+      select board_column.position from {Columns.rows()}
+      where board_column.id = card.column_id) as column_position
+    from {@cards()} where is_finished = {is_finished}
+    """
 }
 
 pub data Landing is Row { board_id: Id<Boards>, column_id: Id<Columns>, last_position: Int }
@@ -427,7 +442,7 @@ pub fn SeenTasks.assignees(self) -> sql.Writable<Assignees, sql.Everyone> {
 pub fn SeenTasks.assignees_without_access(self) -> sql.Writable<Assignees, sql.Everyone> {
   @assignees().where("""
     not exists (
-      select 1 from {Cards.rows()} where card.task_id = assignee.task_id and exists (
+      select 1 from {@cards()} where card.task_id = assignee.task_id and exists (
         select 1 from {Memberships.rows()}
         where membership.board_id = card.board_id and membership.account_id = assignee.account_id))
     """)

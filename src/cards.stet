@@ -79,7 +79,7 @@ fn move_card(member: Member, edit tx: Tx, task: Id<Tasks>, move: Move) -> TaskVi
   placed = ordering.place(in_order(edit tx, member, column), task, move.before)
   order = error.check_field("before", placed, "must be another task in that column")
 
-  finishing.set_finished(edit tx, viewer.task(), column.is_finished)
+  finishing.set_finished(edit tx, [viewer.task()], column.is_finished)
   arrange(edit tx, member, column, order)
   task_view.one(edit tx, viewer)
 }
@@ -95,7 +95,7 @@ fn slots(edit tx: Tx, member: Member, column: Column) -> List<Slot<Id<Tasks>>> {
   tx.all<Slot<Id<Tasks>>>("select task_id as id, position from {cards}")
 }
 
-data Card is Row {
+pub data Card is Row {
   task_id: Id<Tasks>,
   board_id: Id<Boards>,
   column_id: Id<Columns>,

@@ -47,8 +47,8 @@ fn set_member(admin: Admin, edit tx: Tx, account: Id<Accounts>, grant: Grant) ->
 fn remove_member(member: Member, edit tx: Tx, account: Id<Accounts>) {
   // This comes first, since a member who is leaving won't see these tasks afterward.
   ids = tx.all<Id<Tasks>>("select task_id from {member.cards_assigned_to(account)}")
-  assigned = member.see(edit tx, ids)
+  assigned = member.see_in_batches(edit tx, ids)
 
   tx.must_change(member.end_membership(account))
-  assignees.drop_those_without_access(edit tx, assigned)
+  for seen in assigned { assignees.drop_those_without_access(edit tx, seen) }
 }

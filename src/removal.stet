@@ -59,7 +59,16 @@ fn delete_task(viewer: Viewer, edit tx: Tx) {
 
 // Removes these tasks' cards from the member's board. Those that are on no other are discarded. The
 // rest get a new home if they need one, and lose any assignee who only saw them here.
-fn take_off_board(edit tx: Tx, member: Member, take ids: List<Id<Tasks>>) {
+fn take_off_board(edit tx: Tx, member: Member, ids: [Id<Tasks>]) {
+  claim if succeeds {
+    last Member.see_in_batches(_, _, ids) returned batches
+      and every seen in batches { take_batch_off_board(_, member, seen) returned _ }
+  }
+
+  for seen in member.see_in_batches(edit tx, ids) { take_batch_off_board(edit tx, member, seen) }
+}
+
+fn take_batch_off_board(edit tx: Tx, member: Member, seen: SeenTasks) {
   // It carries out the plan for leaving this board, and no other.
   claim before discard(_, _, discarded) {
     last whereabouts returned found and discarded == homes.plan(found, member.board_id).discarded
@@ -71,7 +80,6 @@ fn take_off_board(edit tx: Tx, member: Member, take ids: List<Id<Tasks>>) {
       and rehome(_, _, homes.plan(found, member.board_id).rehomed) returned _
   }
 
-  seen = member.see(edit tx, ids)
   plan = homes.plan(whereabouts(edit tx, seen), leaving: member.board_id)
 
   tx.execute("delete from {seen.cards()} where board_id = {member.board_id}")

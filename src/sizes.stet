@@ -6,8 +6,12 @@ pub type Name = Text where 1 <= it.char_count() <= 100
 pub type Title = Text where 1 <= it.char_count() <= 200
 pub type Description = Text where it.char_count() <= 5_000
 
+// Postgres may run a statement under a plan that it made for a short list of ids, and then search
+// the list again for each row. So no statement gets more than this many, which is also a full page.
+pub const batch_size = 200
+
 // Reads a list's `after` and `limit` from the query string.
-pub type Paging = owned.Wanted<200>
+pub type Paging = owned.Wanted<batch_size>
 
 // Quotas bound what one person can store, and how many rows one request can have to change.
 pub table Quota      | most: Int {
