@@ -1,7 +1,7 @@
 import json
 import tasks
 import server/scenarios
-import ./helpers { field, new_board, person, texts, with_server }
+import ./helpers { TestBoard, field, new_board, person, texts, with_server }
 
 with scenarios
 
@@ -98,5 +98,28 @@ test "a move has to name this board's card and column, and a neighbor in that co
     expect europe.move(a, europe.done, before: b).status() == 400
     expect europe.move(a, europe.to_do, before: a).status() == 400
     expect europe.picture() == "[a b] [] []" and asia.picture() == "[] [] []"
+  })
+}
+
+// Returns the titles on a column's first page and on the rest, with a change between the two.
+fn read_around(board: TestBoard, column: Int, page_size: Int, change: fn()) -> List<Text> {
+  path = "{board.column_path(column)}/cards"
+  first = board.admin.get("{path}?limit={page_size}")
+  change()
+  rest = board.admin.get("{path}?after={first.text_at("next")}")
+  texts(first, "items", "title") + texts(rest, "items", "title")
+}
+
+test "swapping two cards on a column's first page doesn't hide its second" {
+  with_server(() => {
+    board = new_board(person("ann"), "Europe")
+    ids = ["x", "y", "a", "b", "c", "d"].map(title => board.add(title, board.to_do))
+    for id in ids[..2] { _ = board.move(id, board.done) }
+
+    titles = read_around(board, board.to_do, 2, () => {
+      expect board.move(ids[3], board.to_do, before: ids[2]).status() == 200
+    })
+
+    expect titles.has("c") and titles.has("d")
   })
 }
