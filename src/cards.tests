@@ -123,3 +123,35 @@ test "swapping two cards on a column's first page doesn't hide its second" {
     expect titles.has("c") and titles.has("d")
   })
 }
+
+// The column has a to d, with gaps where cards have been deleted, and e comes from another column.
+test "whatever one card does between two pages, the others are all listed, and one twice at most" {
+  set_time_limit(10m)
+  (moved, page_size) = (each(0..5), each(1..4))
+  with_server(() => {
+    ann = person("ann")
+    titles: List<Text> = ["a", "b", "c", "d", "e"]
+    for before in 0..5 {
+      if before == moved and before < 4 { continue }
+      board = new_board(ann, "Europe")
+      var ids = List<Int>(), gaps = List<Int>()
+      for title in titles[..4] {
+        if title != "b" { gaps.push(board.add("gone", board.to_do)) }
+        ids.push(board.add(title, board.to_do))
+      }
+
+      for gap in gaps { expect ann.delete("/tasks/{gap}").status() == 204 }
+
+      listed = read_around(board, board.to_do, page_size, () => {
+        task = ids.get(moved) else board.add("e", board.doing)
+        expect board.move(task, board.to_do, before: ids.get(before)).status() == 200
+      })
+
+      var others = listed.filter(title => title != titles[moved])
+      expected = titles[..4].filter(title => title != titles[moved])
+      expect others.size <= expected.size + 1
+      others.dedup()
+      expect others == expected
+    }
+  })
+}
