@@ -30,7 +30,7 @@ SPEC.md is silent on these. Each says what the service does for now.
 - A finished task goes last in each other board's finished column. Tasks that are finished together keep the order that they had on each board.
 - Finishing a finished task, or reopening an open one, moves nothing.
 - An assignee who was dropped isn't assigned again if they regain access.
-- A column that's rearranged between two of its pages may show a card twice, or miss one.
+- If a card is added or moved between two pages of a column, the reader may miss that card, or see it or another one twice. They miss no other.
 - Someone who repeats a request that deleted a board or a task, or by which they left a board, gets 409 with the code `already_done` under its idempotency key, and 404 without one.
 - A name has 1 to 100 characters, a title 1 to 200, and a description up to 5,000.
 - A person may have made 1,000 of the existing boards. A board may have 1,000 members, 100 columns and 10,000 cards, including finished ones. A task may have 20 boards and 20 assignees. One more gets 409 with the code `quota`.

@@ -69,7 +69,7 @@ fn move_card(member: Member, edit tx: Tx, task: Id<Tasks>, move: Move) -> TaskVi
   claim if succeeds {
     last columns.find(_, _, move.column_id) returned chosen
       and last in_order(_, _, chosen) returned was
-      and last arrange(_, _, chosen, saved) returned _
+      and last arrange(_, _, chosen, saved, some(task)) returned _
       and ordering.place(was, task, move.before) == some(saved)
   }
 
@@ -80,7 +80,7 @@ fn move_card(member: Member, edit tx: Tx, task: Id<Tasks>, move: Move) -> TaskVi
   order = error.check_field("before", placed, "must be another task in that column")
 
   finishing.set_finished(edit tx, [viewer.task()], column.is_finished)
-  arrange(edit tx, member, column, order)
+  arrange(edit tx, member, column, order, moved: task)
   task_view.one(edit tx, viewer)
 }
 
@@ -104,17 +104,18 @@ pub data Card is Row {
 }
 
 // Makes `order` the whole of the column. Each of its tasks has to have a card on the board already.
-pub fn arrange(edit tx: Tx, member: Member, column: Column, order: [Id<Tasks>]) {
+// Those that are in the column keep their order, apart from `moved`.
+pub fn arrange(edit tx: Tx, member: Member, column: Column, order: [Id<Tasks>], moved: Id<Tasks>?) {
   // It writes just the positions that `renumber` works out from those in the column.
   claim if succeeds {
     last slots(_, _, column) returned saved
       and last db.Tx.insert_all<Cards, sql.Everyone, Card>(_, _, written, _) returned _
       and written.map(card => Slot { id: card.task_id, position: card.position })
-        == ordering.renumber(order, saved)
+        == ordering.renumber(order, saved, moved)
       and every card in written { card.column_id == column.id }
   }
 
-  moved = ordering.renumber(order, slots(edit tx, member, column)).map(slot => Card {
+  changed = ordering.renumber(order, slots(edit tx, member, column), moved).map(slot => Card {
     task_id: slot.id,
     board_id: member.board_id,
     column_id: column.id,
@@ -122,7 +123,7 @@ pub fn arrange(edit tx: Tx, member: Member, column: Column, order: [Id<Tasks>]) 
     position: slot.position,
   })
 
-  _ = tx.insert_all(member.cards(), moved, """
+  _ = tx.insert_all(member.cards(), changed, """
     (task_id, board_id) do update set column_id = excluded.column_id, position = excluded.position
     """)
 }

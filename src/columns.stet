@@ -90,13 +90,15 @@ fn move_column(admin: Admin, edit tx: Tx, column: Id<Columns>, move: Move) {
   claim if succeeds {
     last slots returned was
       and ordering.place(was.map(slot => slot.id), column, move.before) is some(moved)
-      and every slot in ordering.renumber(moved, was) { save_position(_, _, slot) returned _ }
+      and every slot in ordering.renumber(moved, was, column) {
+        save_position(_, _, slot) returned _
+      }
   }
 
   claim before save_position(_, _, slot) {
     last slots returned was
       and ordering.place(was.map(other => other.id), column, move.before) is some(moved)
-      and ordering.renumber(moved, was).has(slot)
+      and ordering.renumber(moved, was, column).has(slot)
   }
 
   saved = slots(edit tx, admin.member)
@@ -104,7 +106,7 @@ fn move_column(admin: Admin, edit tx: Tx, column: Id<Columns>, move: Move) {
   if not ids.has(column) { fail error.not_found() }
   placed = ordering.place(ids, column, move.before)
   order = error.check_field("before", placed, "must be another of this board's columns")
-  for slot in ordering.renumber(order, saved) { save_position(edit tx, admin, slot) }
+  for slot in ordering.renumber(order, saved, column) { save_position(edit tx, admin, slot) }
 }
 
 // Returns the positions of the board's columns, lowest first.

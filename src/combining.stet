@@ -22,7 +22,7 @@ data Combining is Json { into: Id<Columns> }
 fn combine_columns(admin: Admin, edit tx: Tx, column: Id<Columns>, combining: Combining) {
   // A column is only removed once the other has been saved with the cards of both, in their order.
   claim before db.Tx.delete<Columns, sql.Everyone, Column>(_, _, removed) {
-    last cards.arrange(_, _, kept, saved) returned _
+    last cards.arrange(_, _, kept, saved, _) returned _
       and last cards.in_order(_, _, removed) returned second
       and any cards.in_order(_, _, listed) returned first {
         listed == kept and saved == ordering.combine(first, second)
@@ -40,6 +40,6 @@ fn combine_columns(admin: Admin, edit tx: Tx, column: Id<Columns>, combining: Co
     finishing.set_finished(edit tx, member.see_in_batches(edit tx, incoming), true)
   }
 
-  cards.arrange(edit tx, member, target, ordering.combine(own, incoming))
+  cards.arrange(edit tx, member, target, ordering.combine(own, incoming), moved: none)
   tx.delete(admin.columns(), source)
 }

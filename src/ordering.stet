@@ -37,12 +37,19 @@ pub fn combine<T: Equal + Plain>(own: [T], incoming: [T]) -> List<T> {
 pub data Slot<T> { id: T, position: Int }
 pub Slot<T: Row> is Row
 
-// Returns the positions to write over `saved`, so that sorting by position gives `order`.
-pub fn renumber<T: Key + Plain>(order: [T], saved: [Slot<T>]) -> List<Slot<T>> {
-  // Each id gets its place in the order, counting from 1, unless it has that already.
-  claim every slot in result { order.get(slot.position - 1) == slot.id }
-  claim every index, id in order {
-    result.has(Slot { id, position: index + 1 }) or saved.has(Slot { id, position: index + 1 })
+// Returns the positions to write over `saved`, so that sorting by position gives `order`. Apart
+// from `moved`, an id keeps its position unless the one ahead of it needs that.
+pub fn renumber<T: Key + Plain>(order: [T], saved: [Slot<T>], moved: T?) -> List<Slot<T>> {
+  claim every slot in result { order.has(slot.id) }
+
+  // A list's next page starts after a position. So if another id's got lower, a reader who was
+  // between two pages could miss it.
+  claim if has_no_repeats(saved.map(slot => slot.id)) {
+    every new in result {
+      every was in saved {
+        if was.id == new.id and was.id != moved { was.position < new.position }
+      }
+    }
   }
 
   // Afterward, no two ids are tied or the wrong way round, whatever was saved.
@@ -57,13 +64,39 @@ pub fn renumber<T: Key + Plain>(order: [T], saved: [Slot<T>]) -> List<Slot<T>> {
   }
 
   positions = Map.of(saved, slot => (slot.id, slot.position))
+  wanted = rising(order.map(id => if id == moved { 0 } else { positions.get(id) else 0 }))
   var changed = List<Slot<T>>()
   for index, id in order {
-    position = index + 1
+    invariant every slot in changed {
+      any at in 0..index { slot.id == order[at] and slot.position == wanted[at] }
+    }
+
+    invariant every at in 0..index {
+      changed.has(Slot { id: order[at], position: wanted[at] })
+        or saved.has(Slot { id: order[at], position: wanted[at] })
+    }
+
+    position = wanted[index]
     if positions.get(id) != position { changed.push(Slot { id, position }) }
   }
 
+  prove if has_no_repeats(order) and has_no_repeats(saved.map(slot => slot.id)) {
+    every at, id in order { position_after(id, saved, changed) == wanted[at] }
+  }
+
   changed
+}
+
+// Returns the lowest positions that rise from 1, and that are each at least their floor.
+fn rising(floors: [Int]) -> List<Int> {
+  claim result.size == floors.size and every at, floor in floors { result[at] >= floor }
+  claim every second in 0..result.size {
+    every first in 0..second { result[first] < result[second] }
+  }
+
+  var positions = List<Int>()
+  for floor in floors { positions.push(max(floor, (positions.last() else 0) + 1)) }
+  positions
 }
 
 spec fn has_no_repeats<T: Exact + Equal>(ids: [T]) -> Bool {

@@ -8,5 +8,8 @@ expect combine([5, 1], [4, 2]) == [5, 1, 4, 2]
 
 test "only the positions that differ are written" {
   saved = [Slot { id: 7, position: 1 }, Slot { id: 8, position: 5 }]
-  expect renumber([7, 9, 8], saved) == [Slot { id: 9, position: 2 }, Slot { id: 8, position: 3 }]
+  expect renumber([7, 9, 8], saved, moved: 9) == [Slot { id: 9, position: 2 }]
+  expect renumber([8, 7], saved, moved: 8)
+    == [Slot { id: 8, position: 1 }, Slot { id: 7, position: 2 }]
+  expect renumber([8, 7], saved, moved: 7) == [Slot { id: 7, position: 6 }]
 }
