@@ -7,7 +7,10 @@ SPEC.md is silent on these. Each says what the service does for now.
 - **What is a task's home for, and which board is the next one?** Only members of its home may delete a task everywhere. It starts as the board that the task was made on, and passes to the board that has had the task longest.
 - **May a column be combined with the finished one?** An open column may be combined into it, which finishes those tasks on every board. The finished column can't be combined into another, or removed.
 - **Where does a reopened task go on its other boards?** To the end of the first open column.
-- **Can a board take back a task that it shared?** No. Anyone who sees a task may add it to a board of theirs, and it stays there even if they later leave the first board.
+- **Can a board take back a task that it shared?** No. Anyone who sees a task may add it to a board of theirs, and it stays there even if they later leave the first board or are removed from it. They can then still reword, finish and assign it, and nobody outside their board can take it off. If theirs has had it longest when its home goes, they alone may delete it everywhere.
+- **Should staff be able to sign in as anyone?** They can, since they're shown the token that they issue. That ends the person's own token, and opens all of their boards.
+- **How is someone locked out?** Only by replacing their token. No account can be removed or demoted, and they stay on their boards. Account 1 also answers to `ADMIN_TOKEN`: issuing it a token doesn't end that setting, and changing the setting doesn't end that token.
+- **May one person hold up everyone else?** There's no rate limit, and all changes share one lock. So someone who keeps making the heaviest changes can make others' wait 30 s and fail.
 
 ## Rules that must always hold
 1. A task is never on a board twice.
@@ -22,7 +25,7 @@ SPEC.md is silent on these. Each says what the service does for now.
 
 ## Other rules
 - A board's last admin can't leave or step down.
-- Staff manage accounts, and see only the boards that they belong to. An admin may add anyone to a board without asking them.
+- Staff manage accounts. Under their own, they see only the boards that they belong to. An admin may add anyone to a board without asking them.
 - A task's viewers see the ids of all of its boards and of the columns that it's in. By assigning someone, they also learn whether that person is on any of those boards.
 - Ids count up across all boards, so their gaps show how many boards, columns and tasks were made, but not where.
 - With no `column_id`, a new or shared task goes last in the first open column, or in the finished one if it's finished. A task that's made in the finished column starts finished.

@@ -67,21 +67,21 @@ A *card* is a task's place on one board. A task's *viewers* are the members of a
 | `DELETE /tasks/:task` | | Member of its home | Deletes it from every board |
 | `GET /healthz` | | Anyone | Says whether the server is ready |
 
-A list has up to 200 `items`, or fewer with `?limit=`. If there are more, pass its `next` as `?after=`. A refusal has an `error`, and often a `code`. What you may not see gets 404. A change that's sent again with the same `idempotency-key` header is only made once. NOTES.md has the quotas and the finer rules.
+A list has up to 200 `items`, or fewer with `?limit=`. If there are more, pass its `next` as `?after=`. A refusal has an `error`, and often a `code`. What you may not see gets 404. A change that's sent again within a day, with the same `idempotency-key` header, is only made once. Issuing a token is the exception. NOTES.md has the quotas and the finer rules.
 
-Changes run one at a time, across all boards. That allowed about 400 a second on four cores with a local database. The heaviest changes, which finish or remove 10,000 tasks that are each on 20 boards, took 3 to 15 s. Other changes wait for those, and so do reads once the waiting changes hold every connection.
+Changes run one at a time, across all boards. That allowed about 400 a second on four cores with a local database. The heaviest changes, which finish or remove 10,000 tasks that are each on 20 boards, took 4 to 15 s, or nearly 30 s if that dropped 180,000 assignees. Other changes wait for those, and so do reads once the waiting changes hold every connection. After restoring a database, run `analyze`, or such changes can take minutes.
 
 ## What's proved, checked and tested
 
 **Proved:**
 - A move saves an order that has the card or column once, where it was asked for, and the rest as they were read.
 - A combined column is only removed after the other is saved with all the cards that were read from each, in the order that they had.
-- The positions that are written for an order put it in that order, with no ties, whatever positions were read.
+- The positions that are written for an order put it in that order, with no ties, whatever positions were read. Only the card that's moved can get a lower one, so the others don't slip behind a reader's next page.
 - Deleting a board or a column discards exactly the tasks that were found to be on no other board. Each other task that loses its home goes to the first of its remaining boards, as they were listed.
-- No change reaches a board, or anything on one, before it has the one lock that they all share. That covers each statement that gets its table from `rows()` in src/access.stet, as all of them do.
+- No change writes to an account, or reaches a board or anything on one, before it has the one lock that they all share and has then checked its token again. That covers each statement that gets its table from `rows()` or `for_staff` in src/access.stet, as all of them do.
 - A caller is only let in as a board's admin, or allowed to remove someone else from it, if that's the role that was found for them. A request to delete a task only succeeds if they were found to belong to its home.
 
-These proofs stop at the SQL. The statements that find cards, tasks and roles, that list a task's boards oldest first, and that write the positions and the plans are only tested. So is the library's lock.
+These proofs stop at the SQL. The statements that find cards, tasks and roles, that list a task's boards oldest first, and that write the positions and the plans are only tested. So are the check of a token, the splitting of a board's tasks into batches, and the library's lock.
 
 **Checked by the database, which refuses a change that would break one:**
 - A task is on a board at most once, and its home is a board that it's on.
@@ -100,4 +100,5 @@ These proofs stop at the SQL. The statements that find cards, tasks and roles, t
 | src/faults.tests | Crashes and lost messages while deleting a board or a task, removing a column or a member, and combining columns. It samples the possible faults |
 | src/task_view.tests | A task's viewer is sent the same bytes whatever its other boards and their columns are called, and whatever else is on them. NOTES.md says what they do learn. Timing isn't compared |
 | src/access.tests | Each route, as someone from another team |
-| test/ and slow/ | The built program, as two copies and at full quotas |
+| src/accounts.tests | A token is replaced while each kind of caller is sending a change |
+| test/ and slow/ | The built program, as two copies, at full quotas and under the plans that Postgres keeps. They limit how long the heaviest changes take |
