@@ -1,16 +1,7 @@
 # Notes
 
 ## Open questions
-SPEC.md is silent on these. Each says what the service does for now.
-
-- **What does removing a column do to its cards?** The same as deleting a board: a task that's on another board lives on there, and the rest are discarded. To keep them all, combine the column with another.
-- **What is a task's home for, and which board is the next one?** Only members of its home may delete a task everywhere. It starts as the board that the task was made on, and passes to the board that has had the task longest.
-- **May a column be combined with the finished one?** An open column may be combined into it, which finishes those tasks on every board. The finished column can't be combined into another, or removed.
-- **Where does a reopened task go on its other boards?** To the end of the first open column.
-- **Can a board take back a task that it shared?** No. Anyone who sees a task may add it to a board of theirs, and it stays there even if they later leave the first board or are removed from it. They can then still reword, finish and assign it, and nobody outside their board can take it off. If theirs has had it longest when its home goes, they alone may delete it everywhere.
-- **Should staff be able to sign in as anyone?** They can, since they're shown the token that they issue. That ends the person's own token, and opens all of their boards.
-- **How is someone locked out?** Only by replacing their token. No account can be removed or demoted, and they stay on their boards. Account 1 also answers to `ADMIN_TOKEN`: issuing it a token doesn't end that setting, and changing the setting doesn't end that token.
-- **May one person hold up everyone else?** There's no rate limit, and all changes share one lock. So someone who keeps making the heaviest changes can make others' wait 30 s and fail.
+None.
 
 ## Rules that must always hold
 1. A task is never on a board twice.
@@ -22,15 +13,28 @@ SPEC.md is silent on these. Each says what the service does for now.
 7. Only a board's members see or rearrange it, and only the members of a task's boards see or change the task.
 8. A task's viewer doesn't learn the names of its other boards and their columns, or what else is on them.
 9. Once a token has been replaced, no change is made under it, even one that was sent earlier.
+10. After a recall, the task is on its home and the kept boards and on no other, and nobody outside those boards sees it, changes it or is assigned to it.
+11. Only a member of a task's home can recall it, and a recall never discards a task or changes its home.
+12. Nothing but the current `ADMIN_TOKEN` signs in as account 1.
 
 ## Other rules
+- Removing a column does to its cards what deleting a board does. To keep them all, combine the column with another.
+- An open column may be combined into the finished one, which finishes those tasks on every board. The finished column can't be combined into another, or removed.
+- A task's home starts as the board that it was made on, and passes to the board that has had it longest. A board that gets a task again counts as the newest to have it.
+- Anyone who sees a task may add it to a board of theirs, even after a recall. Removing a member takes no card off any board, so they keep such a task until it's recalled. If theirs has had it longest when its home goes, it becomes the home.
+- Any member of a task's home may recall it, even from boards that they don't belong to. Any other viewer gets 403, and anyone else 404, whatever boards they list.
+- A recall's `keep` is required. It may be empty, or list the home or a board twice. If it has a board that the task isn't on, nothing changes, and the reply is the same 409 `not_on_board` whether or not that board exists.
+- A recall only removes cards, and the assignees who no longer see the task. With no card to remove, it gets 200 and changes nothing.
 - A board's last admin can't leave or step down.
 - Staff manage accounts. Under their own, they see only the boards that they belong to. An admin may add anyone to a board without asking them.
+- Staff can sign in as anyone but account 1, since they're shown the token that they issue. Asking for account 1's gets 409 `admin_account`, and one that an earlier version issued to it gets 401.
+- Replacing their token is the only way to lock someone out. No account can be removed or demoted, and they stay on their boards.
+- There's no rate limit, and all changes share one lock. So someone who keeps making the heaviest changes can make others' wait 30 s and fail.
 - A task's viewers see the ids of all of its boards and of the columns that it's in. By assigning someone, they also learn whether that person is on any of those boards.
 - Ids count up across all boards, so their gaps show how many boards, columns and tasks were made, but not where.
 - With no `column_id`, a new or shared task goes last in the first open column, or in the finished one if it's finished. A task that's made in the finished column starts finished.
 - Sharing never finishes or reopens a task, so a column of the wrong kind gets 409.
-- A finished task goes last in each other board's finished column. Tasks that are finished together keep the order that they had on each board.
+- A finished task goes last in each other board's finished column, and a reopened one last in its first open column. Tasks that are finished together keep the order that they had on each board.
 - Finishing a finished task, or reopening an open one, moves nothing.
 - An assignee who was dropped isn't assigned again if they regain access.
 - If a card is added or moved between two pages of a column, the reader may miss that card, or see it or another one twice. They miss no other.
