@@ -23,7 +23,7 @@ pub Role is Json
 pub Role is Row
 
 // The first migration adds this account, which is staff.
-const admin_id = Id<Accounts>(1)
+pub const admin_id = Id<Accounts>(1)
 
 // Whose token a request came with. The admin's setting has no stored hash.
 pub type Credential { pub readonly account_id: Id<Accounts>, token_hash: [u8; 32]? }

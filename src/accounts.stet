@@ -39,6 +39,10 @@ fn add_account(manager: Manager, edit tx: Tx, new: NewAccount) -> Created<Added>
 
 // The account's last token stops working. `must_change` fails with 404 if no row matches.
 fn replace_token(manager: Manager, edit tx: Tx, id: Int) -> http.Response {
+  if id == access.admin_id.value {
+    fail error.conflict("That account only answers to ADMIN_TOKEN.", code: "admin_account")
+  }
+
   token = auth.new_token()
   tx.must_change("update {manager.accounts()} set token_hash = {token.hash} where id = {id}")
   http.json_with_token(201, "token", token)

@@ -15,6 +15,20 @@ test "only staff hand out tokens, and a new token ends the last one" {
   })
 }
 
+test "nobody can issue account 1 a token" {
+  with_server(() => {
+    (ann, deputy) = (person("ann"), person("deputy", role: "staff"))
+    for manager in [staff(), deputy] {
+      reply = manager.post("/accounts/1/token", "")
+      expect reply.status() == 409 and reply.text_at("code") == "admin_account"
+    }
+
+    expect ann.post("/accounts/1/token", "").status() == 403
+    expect id_of(staff()) == 1
+    expect deputy.post("/accounts/{id_of(ann)}/token", "").status() == 201
+  })
+}
+
 test "whoever is signed in sees their colleagues' names, and nothing else of them" {
   with_server(() => {
     reply = person("美咲").get("/accounts")
