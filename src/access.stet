@@ -22,7 +22,7 @@ pub type Role = member | staff
 pub Role is Json
 pub Role is Row
 
-// The first migration adds this account, which is staff.
+// The first migration adds this account, which is staff. It can't have a stored token.
 pub const admin_id = Id<Accounts>(1)
 
 // Whose token a request came with. The admin's setting has no stored hash.

@@ -1,6 +1,10 @@
 import tasks
-import server/scenarios { TestClient, anonymous }
-import ./helpers { id_of, new_board, person, staff, texts, with_server }
+import server/db { Schema }
+import server/scenarios { TestClient, anonymous, kill, start }
+import server/test_db
+import ./database
+import ./helpers { admin_token, id_of, new_board, person, staff, texts, with_server, with_token }
+import ./main
 
 with scenarios
 
@@ -26,6 +30,44 @@ test "nobody can issue account 1 a token" {
     expect ann.post("/accounts/1/token", "").status() == 403
     expect id_of(staff()) == 1
     expect deputy.post("/accounts/{id_of(ann)}/token", "").status() == 201
+  })
+}
+
+// Account 1 and Ann have each been issued a token, and account 1 has a board with a task. It's one
+// statement, since the database's rules are checked after each.
+const issued_earlier: Sql = """
+  do $$ begin
+    update account set token_hash = sha256('issued-to-account-1');
+    insert into account (name, role, token_hash) values ('ann', 'member', sha256('issued-to-ann'));
+    insert into board (name, created_by) values ('Europe', 1);
+    insert into membership values (1, 1, 'admin');
+    insert into board_column (board_id, name, is_finished, position)
+      values (1, 'To do', false, 1), (1, 'Done', true, 2);
+    insert into task (title, description, is_finished, home_board_id) values ('a', '', false, 1);
+    insert into card (task_id, board_id, column_id, is_finished, position)
+      values (1, 1, 1, false, 1);
+    insert into assignee (task_id, account_id) values (1, 1);
+  end $$
+  """
+
+test "upgrading ends the token that account 1 was issued, and takes nothing else" {
+  earlier = database.Migrations.steps[..12]  // Those before admin_has_no_token.
+  settings = ["ADMIN_TOKEN={admin_token}"]
+  test_db.run(main.main, earlier, settings: settings, inserts: [issued_earlier], () => {
+    expect with_token("spare", "issued-to-account-1").get("/me").status() == 401
+    expect id_of(with_token("ann", "issued-to-ann")) == 2
+    expect id_of(staff()) == 1
+    expect texts(staff().get("/boards"), "items", "name") == ["Europe"]
+    expect texts(staff().get("/me/tasks"), "items", "title") == ["a"]
+  })
+}
+
+test "changing ADMIN_TOKEN ends the last one" {
+  with_server(() => {
+    kill()
+    start(["ADMIN_TOKEN=the-next-admin-token"])
+    expect staff().get("/me").status() == 401
+    expect id_of(with_token("admin", "the-next-admin-token")) == 1
   })
 }
 

@@ -180,5 +180,16 @@ pub Migrations is db.Schema {
         end $$
         """,
     ),
+    // Account 1 answers to ADMIN_TOKEN alone. The check comes first, so that an older copy which is
+    // still serving can't issue it another token in between.
+    db.step(
+      "admin_has_no_token",
+      """
+        alter table account add constraint admin_has_no_token
+          check (id <> 1 or token_hash is null) not valid;
+        update account set token_hash = null where id = 1;
+        alter table account validate constraint admin_has_no_token
+        """,
+    ),
   ]
 }

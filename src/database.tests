@@ -53,6 +53,9 @@ test "the database refuses each write that would break a rule" {
     expect refusal("delete from membership where role = 'member'").contains("assignee_sees_task")
     expect refusal("delete from assignee").contains("assignee_with_access_stays")
     expect refusal("update membership set role = 'member'").contains("needs an admin")
+
+    expect refusal("update account set token_hash = sha256('spare') where id = 1")
+      .contains("admin_has_no_token")
   })
 }
 

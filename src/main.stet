@@ -17,6 +17,8 @@
 //   those, and task_view.tests compares the replies in two worlds.
 // - A change is made under a token that has been replaced. Each is proved to confirm its token once
 //   it has the lock, and accounts.tests tries that.
+// - Anything but ADMIN_TOKEN signs in as account 1. The check admin_has_no_token refuses to store
+//   a token for it.
 // - One change holds up the rest for minutes. A statement takes one Batch of tasks at most, and the
 //   scripts in test/ time the heaviest requests.
 // - A change is half made, or two overlap. Each is one transaction, and is proved to take the one
