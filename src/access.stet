@@ -407,6 +407,23 @@ pub fn Viewer.belongs_to_home(self, edit tx: Tx) -> Bool {
   role is not none
 }
 
+// A viewer who belongs to the task's home. Its other viewers get 403.
+pub check HomeMember { pub viewer: Viewer }
+
+pub HomeMember is verbs.Caller<Credential> {
+  checks = ["member of one of the task's boards", "member of the task's home"]
+
+  fn admit(take by: SignedIn<Credential>, given: OfTask, edit tx: Tx) -> HomeMember {
+    take_turn(edit tx, by.id)
+    viewer = find_viewer(edit tx, by.id.account_id, given.task)
+    if not viewer.belongs_to_home(edit tx) {
+      fail error.forbidden("Only the members of a task's home board may do that.")
+    }
+
+    HomeMember { viewer }
+  }
+}
+
 // Adds a task whose home is this board. It needs a card here before the transaction can commit.
 pub fn Member.create_task(
   self,

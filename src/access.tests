@@ -2,7 +2,7 @@ import server/access_test { Customer }
 import server/request_search
 import server/scenarios
 import server/test_db
-import ./helpers { assign, field, new_board, person, staff, with_server }
+import ./helpers { assign, field, new_board, person, recall, staff, with_server }
 
 with scenarios
 
@@ -16,6 +16,7 @@ fn set_up_team(name: Str) -> Customer {
   ids = ["a", "b", "c"].map(title => first.add("{name} {title}", first.to_do))
   for id in ids[..2] { assign(id, [admin, member, leaver]) }
   second.share(ids[0], second.to_do)
+  _ = recall(admin, ids[0], keep: [second.id])
   _ = first.move(ids[1], first.to_do, before: ids[0])
   spare = admin.post("{first.path}/columns", json.object().put("name", name).finish()).int_at("id")
   _ = admin.post("{first.column_path(spare)}/move", field("before", first.done))

@@ -109,6 +109,7 @@ test "no change is made under a token that has ended since the request began" {
     ("POST", "/boards/1/tasks", `{"title":"b"}`),
     ("PATCH", "/boards/1", `{"name":"Mine"}`),
     ("PATCH", "/tasks/1", `{"title":"b"}`),
+    ("POST", "/tasks/1/recall", `{"keep":[]}`),
   )
   with_server(() => {
     leaver = person("leaver", role: "staff")

@@ -98,6 +98,10 @@ pub fn assign(task: Int, people: [TestClient]) {
   }
 }
 
+pub fn recall(client: TestClient, task: Int, keep: [Int]) -> Reply {
+  client.post("/tasks/{task}/recall", json.object().put("keep", keep).finish())
+}
+
 pub fn assignee_ids(viewer: TestClient, task: Int) -> List<Int> {
   json.decode<List<Int>>(viewer.get("/tasks/{task}").json_at("assignee_ids"))
 }

@@ -1,4 +1,4 @@
-// Decides what becomes of tasks that lose their card on one board.
+// Decides what becomes of tasks that lose their card on one board, or are recalled.
 import sql { Row }
 import server/row_ids { Id }
 import ./access { Boards, Tasks }
@@ -60,6 +60,12 @@ pub fn plan(tasks: [Whereabouts], leaving: Id<Boards>) -> Plan {
   }
 
   decided
+}
+
+// Returns the boards that a recall takes the task off, or none if it isn't on all of `keep`.
+pub fn Whereabouts.recalled_from(self, keep: [Id<Boards>]) -> List<Id<Boards>>? {
+  if not keep.all(board => @boards.has(board)) { return none }
+  @boards.filter(board => board != @home and not keep.has(board))
 }
 
 spec fn is_elsewhere(task: Whereabouts, leaving: Id<Boards>) -> Bool {

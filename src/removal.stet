@@ -1,21 +1,23 @@
 // Removing things from boards. A task that's on another board lives on there.
 import error
+import json { Json }
 import server/db { Tx }
 import server/http
 import server/row_ids { Id }
 import server/verbs { Verbs }
-import ./access { Admin, Columns, Credential, Member, SeenTasks, Tasks, Viewer }
+import ./access { Admin, Boards, Columns, Credential, HomeMember, Member, SeenTasks, Tasks, Viewer }
 import ./assignees
 import ./cards
 import ./columns
 import ./homes { NewHome, Whereabouts }
-import ./task_view
+import ./task_view { TaskView }
 
 pub fn add_routes(edit router: http.Router<Credential>) {
   router.change("DELETE /boards/:board", delete_board)
   router.change("DELETE /boards/:board/columns/:column", delete_column)
   router.change("DELETE /boards/:board/cards/:task", remove_card)
   router.change("DELETE /tasks/:task", delete_task)
+  router.change("POST /tasks/:task/recall", recall_task)
 }
 
 fn delete_board(admin: Admin, edit tx: Tx) {
@@ -55,6 +57,23 @@ fn delete_task(viewer: Viewer, edit tx: Tx) {
 
   tx.must_change("delete from {viewer.task().cards()}")
   tx.must_change("delete from {viewer.task().tasks()}")
+}
+
+data Recall is Json { keep: List<Id<Boards>> }
+
+// Takes the task off every board but its home and those to keep.
+fn recall_task(caller: HomeMember, edit tx: Tx, recall: Recall) -> TaskView {
+  seen = caller.viewer.task()
+  leaving = whereabouts(edit tx, seen)[0].recalled_from(recall.keep)
+    else fail error.conflict("The task isn't on one of the boards to keep.", code: "not_on_board")
+
+  remove_cards(edit tx, seen, leaving)
+  assignees.drop_those_without_access(edit tx, seen)
+  task_view.one(edit tx, caller.viewer)
+}
+
+fn remove_cards(edit tx: Tx, seen: SeenTasks, boards: [Id<Boards>]) {
+  tx.execute("delete from {seen.cards()} where board_id = any({boards})")
 }
 
 // Removes these tasks' cards from the member's board. Those that are on no other are discarded. The
