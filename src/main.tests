@@ -4,7 +4,7 @@ import random
 import server/scenarios
 import ./helpers { with_server }
 import ./mirror { Mirror, people, picture_of }
-import ./model { Action, BoardAction, Model, Request, BoardRole }
+import ./model { Action, BoardAction, Model, Request, BoardRole, Task }
 
 // Steps that build are likelier than those that remove, so that boards fill up.
 table Step      | weight: Int {
@@ -17,11 +17,12 @@ table Step      | weight: Int {
   combine       | 3
   remove_column | 2
   add_task      | 7
-  share         | 14
+  share         | 17
   move_card     | 6
   remove_card   | 2
   show_task     | 1
   delete_task   | 2
+  recall        | 4
   finish        | 2
   reopen        | 2
   assign        | 8
@@ -88,11 +89,20 @@ fn Chooser.action(edit self, model: Model, step: Step, caller: Int, board: Int) 
     :remove_card => :on_board(board, :remove_card(here))
     :show_task => :on_task(here, :show)
     :delete_task => :on_task(here, :delete)
+    :recall => @recall(model, tasks)
     :finish => :on_task(here, :finish)
     :reopen => :on_task(here, :reopen)
     :assign => :on_task(here, :assign(@mostly(people, id => model.sees(id, here))))
     :unassign => :on_task(here, :unassign(@mostly(people, id => model.is_assigned(id, here))))
   }
+}
+
+// Keeps up to two boards, which may be the home, the same one twice, or one that doesn't exist.
+fn Chooser.recall(edit self, model: Model, tasks: [Int]) -> Action {
+  task = @mostly(tasks, id => model.boards().count(board => model.is_on(id, board)) > 1)
+  boards = List.filled_by(model.last_board + 1, index => index + 1)
+  keep = List.filled_by(@pick([0, 1, 2]), _ => @mostly(boards, id => model.is_on(task, id)))
+  :on_task(task, :recall(keep))
 }
 
 fn Chooser.or_none(edit self, id: Int) -> Int? {
@@ -175,6 +185,9 @@ test "the random requests change tasks that are on boards which the caller isn't
   expect is_reached_from_outside(204, action => action is :on_board(_, :remove_card(_)))
   expect is_reached_from_outside(204, action => action is :on_task(_, :delete))
   expect is_reached_from_outside(403, action => action is :on_task(_, :delete))
+  expect is_reached_from_outside(200, action => action is :on_task(_, :recall(_)))
+  expect is_reached_from_outside(403, action => action is :on_task(_, :recall(_)))
+  expect is_reached_from_outside(409, action => action is :on_task(_, :recall(_)))
   expect is_reached_from_outside(200, action => action is :on_task(_, :finish))
   expect is_reached_from_outside(200, action => action is :on_task(_, :reopen))
   expect is_reached_from_outside(200, action => action is :on_task(_, :assign(_)))
@@ -190,4 +203,19 @@ test "the random requests demote admins, leave columns out and move them ahead o
   expect is_reached(201, (_, request) => request.action is :on_board(_, :add_task(none)))
   expect is_reached(201, (_, request) => request.action is :on_board(_, :share(_, none)))
   expect is_reached(204, (_, request) => request.action is :on_board(_, :move_column(_, some(_))))
+}
+
+// Whether one of the random requests is a recall that changes its task as `wanted` says.
+fn is_recall_reached(wanted: fn(Task, Task) -> Bool) -> Bool {
+  is_reached(200, (model, request) => {
+    :on_task(task, :recall(_)) = request.action else return false
+    var next = copy model
+    next.answer(request) == 200 and wanted(model.tasks[task], next.tasks[task])
+  })
+}
+
+test "the random recalls keep some boards and not others, drop assignees and take finished tasks" {
+  expect is_recall_reached((was, now) => was.boards.size > now.boards.size > 1)
+  expect is_recall_reached((was, now) => was.assignees.size > now.assignees.size > 0)
+  expect is_recall_reached((was, now) => was.is_finished and was.boards.size > now.boards.size)
 }

@@ -69,6 +69,7 @@ fn send_to_task(client: TestClient, path: Str, action: TaskAction) -> Reply {
   match action {
     :show => client.get(path)
     :delete => client.delete(path)
+    :recall(keep) => client.post("{path}/recall", json.object().put("keep", keep).finish())
     :finish => client.post("{path}/finish", "")
     :reopen => client.post("{path}/reopen", "")
     :assign(account) => client.put("{path}/assignees/{account}", "")

@@ -26,7 +26,14 @@ pub type BoardAction =
   | move_card(task: Int, column: Int, before: Int?)
   | remove_card(task: Int)
 
-pub type TaskAction = show | delete | finish | reopen | assign(person: Int) | unassign(person: Int)
+pub type TaskAction =
+  | show
+  | delete
+  | recall(keep: List<Int>)
+  | finish
+  | reopen
+  | assign(person: Int)
+  | unassign(person: Int)
 
 pub data Request { caller: Int, action: Action }
 
@@ -196,6 +203,15 @@ fn Model.act_on_task(edit self, caller: Int, task: Int, action: TaskAction) -> I
       refuse_unless(@belongs(caller, @tasks[task].boards[0]), 403)
       for board in copy @tasks[task].boards { @remove_card(task, board) }
       204
+    }
+    :recall(keep) => {
+      refuse_unless(@belongs(caller, @tasks[task].boards[0]), 403)
+      refuse_unless(keep.all(board => @is_on(task, board)), 409)
+      for board in copy @tasks[task].boards[1..] {
+        if not keep.has(board) { @remove_card(task, board) }
+      }
+
+      200
     }
     :finish | :reopen => {
       @set_finished(task, action is :finish)
