@@ -39,5 +39,6 @@ None.
 - An assignee who was dropped isn't assigned again if they regain access.
 - If a card is added or moved between two pages of a column, the reader may miss that card, or see it or another one twice. They miss no other.
 - Someone who repeats a request that deleted a board or a task, or by which they left a board, gets 409 with the code `already_done` under its idempotency key, and 404 without one.
+- Someone who has lost a task may repeat, under its idempotency key, the request that made, shared or moved it on a board of theirs. That changes nothing, and shows the task only as the first reply did.
 - A name has 1 to 100 characters, a title 1 to 200, and a description up to 5,000.
 - A person may have made 1,000 of the existing boards. A board may have 1,000 members, 100 columns and 10,000 cards, including finished ones. A task may have 20 boards and 20 assignees. One more gets 409 with the code `quota`.

@@ -3,7 +3,7 @@ import server/scenarios { Reply }
 import ./helpers { with_server }
 import ./mirror { Mirror, ann, di, picture_of, send }
 import ./model { Request }
-import ./regions { europe, local, on_task, on_three, on_two }
+import ./regions { asia, europe, local, on_task, on_three, on_two }
 
 with scenarios
 
@@ -12,20 +12,21 @@ fn send_with_key(mirror: Mirror, request: Request) -> Reply {
 }
 
 // Whatever fails, the change is made wholly or not at all, and a retry leaves it made. `once_made`
-// is the status of a retry that comes after it was made.
-fn expect_all_or_nothing(change: Request, once_made: Int = 204) {
+// is the status of a retry that comes after it was made, if that isn't the first reply's.
+fn expect_all_or_nothing(change: Request, status: Int = 204, once_made: Int? = none) {
   with_server(() => {
     var mirror = regions.set_up()
     before = picture_of(mirror.model)
-    expect mirror.model.answer(change) == 204
+    expect mirror.model.answer(change) == status
     after = picture_of(mirror.model)
 
     reply = simulate(() => send_with_key(mirror, change))
     found = mirror.server_picture()
-    is_made = reply.end is :status(204) or found != before
+    is_made = reply.end == :status(status) or found != before
     if is_made { expect found == after }
 
-    expect send_with_key(mirror, change).status() == if is_made { once_made } else { 204 }
+    expected = if is_made { once_made else status } else { status }
+    expect send_with_key(mirror, change).status() == expected
     expect mirror.server_picture() == after
   })
 }
@@ -55,6 +56,11 @@ test "whatever fails, a task is deleted from all of its boards or from none" {
   expect_all_or_nothing(on_task(on_three, ann, :delete), once_made: 409)
 }
 
+test "whatever fails, a task is recalled wholly or not at all" {
+  set_time_limit(10m)
+  expect_all_or_nothing(on_task(on_three, ann, :recall([])), status: 200)
+}
+
 test "someone who retries a change that took away their own access is told that it was made" {
   change = each(
     europe.ask(ann, :delete),
@@ -71,14 +77,14 @@ test "someone who retries a change that took away their own access is told that 
 
 // The change is retried until it's made, and then undone by hand. A late retry must leave it
 // undone.
-fn expect_made_once(change: Request, undoing: [Request]) {
+fn expect_made_once(change: Request, undoing: [Request], status: Int = 204) {
   with_server(() => {
     var mirror = regions.set_up()
     _ = simulate(only: [:lost_reply], () => send_with_key(mirror, change))
     expect send_with_key(mirror, change).status() == mirror.model.answer(change)
     for request in undoing { mirror.step(request) }
 
-    expect send_with_key(mirror, change).status() == 204
+    expect send_with_key(mirror, change).status() == status
     expect mirror.server_picture() == picture_of(mirror.model)
   })
 }
@@ -97,4 +103,10 @@ test "a late retry doesn't remove a card that has since come back" {
     europe.ask(di, :share(on_two, none)),
     on_task(on_two, ann, :assign(ann)),
   ])
+}
+
+test "a late retry doesn't recall a task that has since been shared again" {
+  set_time_limit(10m)
+  sharing = asia.ask(di, :share(on_two, none))
+  expect_made_once(on_task(on_two, ann, :recall([])), [sharing], status: 200)
 }

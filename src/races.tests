@@ -78,3 +78,24 @@ test "a task is finished as someone else shares it" {
   set_time_limit(10m)
   expect_to_take_turns(on_task(on_two, bo, :finish), africa.ask(di, :share(on_two, none)))
 }
+
+test "a task is recalled as someone else shares, assigns, finishes or recalls it" {
+  set_time_limit(10m)
+  (recalled, other) = each(
+    (on_task(on_two, ann, :recall([])), africa.ask(di, :share(on_two, none))),
+    (on_task(on_three, ann, :recall([asia.id])), on_task(on_three, bo, :assign(cy))),
+    (on_task(on_three, ann, :recall([asia.id])), on_task(on_three, cy, :finish)),
+    (on_task(on_three, ann, :recall([asia.id])), on_task(on_three, di, :recall([africa.id]))),
+  )
+  expect_to_take_turns(recalled, other)
+}
+
+test "a task is recalled as its home, a kept board or the caller's place goes" {
+  set_time_limit(10m)
+  other = each(
+    europe.ask(ann, :remove_card(on_three)),
+    europe.ask(ann, :remove_member(di)),
+    africa.ask(cy, :delete),
+  )
+  expect_to_take_turns(on_task(on_three, di, :recall([africa.id])), other)
+}

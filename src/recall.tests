@@ -167,3 +167,23 @@ test "the right to recall a task passes with its home" {
     expect mine.picture() == "[X T Y] [] []"
   })
 }
+
+test "repeating an earlier change neither undoes a recall nor shows what was written since" {
+  with_server(() => {
+    team = set_up()
+    Team { ann, bo, europe, task, .. } = team
+    sharing = ("{new_board(bo, "Spare").path}/cards", field("task_id", task))
+    (sharer, editor) =
+      (bo.with_header("idempotency-key", "a"), bo.with_header("idempotency-key", "b"))
+    first = sharer.post(sharing.0, sharing.1)
+    expect first.status() == 201 and editor.patch(team.path(), `{"title":"U"}`).status() == 200
+
+    expect recall(ann, task, keep: []).status() == 200
+    expect ann.patch(team.path(), `{"title":"Private"}`).status() == 200
+
+    expect sharer.post(sharing.0, sharing.1).body == first.body
+    expect editor.patch(team.path(), `{"title":"U"}`).text_at("code") == "already_done"
+    expect_task(ann.get(team.path()), [europe], [ann])
+    expect europe.picture() == "[Private] [] []"
+  })
+}

@@ -3,7 +3,7 @@
 import json
 import server/scenarios { Reply }
 import server/two_worlds
-import ./helpers { TestBoard, assign, field, id_of, new_board, person, with_server }
+import ./helpers { TestBoard, assign, field, id_of, new_board, person, recall, with_server }
 
 with scenarios
 
@@ -45,6 +45,9 @@ fn expect_hidden(make_secret: concurrent fn(Hidden, Version) -> Reply) {
     expect bo.post("{europe.path}/cards", field("task_id", borrowed)).status() == 409
     expect bo.post("{asia.path}/cards", field("task_id", borrowed)).status() == 404
     expect bo.put("/tasks/{borrowed}/assignees/{id_of(helpers.staff())}", "").status() == 409
+    expect recall(bo, borrowed, keep: []).status() == 403
+    expect recall(bo, lent, keep: [spare.id]).status() == 409
+    expect recall(bo, lent, keep: [asia.id]).status() == 200
     expect europe.combine(europe.doing, into: europe.done).status() == 204
     worlds.also_get(["/me/tasks?limit=1", "{europe.column_path(europe.done)}/cards?limit=1"])
   })
