@@ -65,6 +65,21 @@ def listed_ids(path):
     return ids
 
 
+def recall_from_every_board(task):
+    """Gives a task of board 21 all the boards and assignees that it may have, and takes it back."""
+    sql(f"""
+        insert into card (task_id, board_id, column_id, is_finished, position)
+          select {task}, b, 1000 * b + 2, false, 1 from generate_series(2, 20) b;
+        insert into assignee select {task}, n from generate_series(4, 23) n
+        """)
+    path = f"/tasks/{task}/recall"
+    expect(409, "POST", path, {"keep": list(range(2, 10_000))})
+    kept = expect(200, "POST", path, {"keep": [9] * 21_800})  # Nearly the largest body.
+    assert [card["board_id"] for card in kept["cards"]] == [21, 9] and kept["assignee_ids"] == [22, 23]
+    alone = expect(200, "POST", path, {"keep": []})
+    assert [card["board_id"] for card in alone["cards"]] == [21] and alone["assignee_ids"] == []
+
+
 with running():
     _, token = add_person("ann")
     started = time.monotonic()
@@ -81,6 +96,7 @@ with running():
     expect(200, "PUT", "/boards/1/members/1001", {"role": "admin"})
     expect(200, "PUT", "/tasks/1/assignees/21")
     longest = expect(201, "POST", "/boards/21/tasks", {"title": "🌍" * 200, "description": "🌍" * 5000})
+    recall_from_every_board(longest["id"])
     expect(204, "DELETE", f"/tasks/{longest['id']}")
 
     assert len(listed_ids("/boards")) == len(listed_ids("/boards/1/members")) == 1000
