@@ -414,6 +414,12 @@ pub HomeMember is verbs.Caller<Credential> {
   checks = ["member of one of the task's boards", "member of the task's home"]
 
   fn admit(take by: SignedIn<Credential>, given: OfTask, edit tx: Tx) -> HomeMember {
+    claim if succeeds {
+      Viewer.belongs_to_home(result.viewer, _) returned true
+        and result.viewer.account_id == by.id.account_id
+        and result.viewer.task_id == given.task
+    }
+
     take_turn(edit tx, by.id)
     viewer = find_viewer(edit tx, by.id.account_id, given.task)
     if not viewer.belongs_to_home(edit tx) {

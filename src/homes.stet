@@ -64,6 +64,18 @@ pub fn plan(tasks: [Whereabouts], leaving: Id<Boards>) -> Plan {
 
 // Returns the boards that a recall takes the task off, or none if it isn't on all of `keep`.
 pub fn Whereabouts.recalled_from(self, keep: [Id<Boards>]) -> List<Id<Boards>>? {
+  claim (result is not none) == every board in keep { @boards.has(board) }
+
+  // It leaves each of its boards but its home and the kept ones.
+  claim if result is some(leaving) {
+    every board in @boards {
+      leaving.has(board) == (board != @home and not keep.has(board))
+    }
+  }
+
+  // Whatever is asked, it doesn't lose its home, so it's never left on no board.
+  claim if result is some(leaving) { not leaving.has(@home) }
+
   if not keep.all(board => @boards.has(board)) { return none }
   @boards.filter(board => board != @home and not keep.has(board))
 }

@@ -6,6 +6,9 @@
 // - A task is finished on only some boards. Foreign keys tie each card to its task and its column.
 // - A task that's on another board is discarded, or is left with no home. homes.plan is proved not
 //   to do that, and foreign keys tie a task to its cards and its home.
+// - A recall leaves a task on a board that wasn't kept, or takes it off its home. The boards that
+//   it leaves are proved to be just the others, and recall.tests tries the statement.
+// - Someone outside a task's home recalls it. That takes a HomeMember, whose check is proved.
 // - Combining columns loses or reorders cards. The order and its positions are proved not to.
 // - An assignee can't see their task. The rule assignee_sees_task refuses that.
 // - An assignee who still sees their task is dropped. The trigger assignee_with_access_stays

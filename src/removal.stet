@@ -63,6 +63,20 @@ data Recall is Json { keep: List<Id<Boards>> }
 
 // Takes the task off every board but its home and those to keep.
 fn recall_task(caller: HomeMember, edit tx: Tx, recall: Recall) -> TaskView {
+  // It removes the cards that were worked out for this task and these boards, and no others.
+  claim before remove_cards(_, tasks, boards) {
+    tasks.ids == [caller.viewer.task_id]
+      and last whereabouts(_, tasks) returned found
+      and found[0].recalled_from(recall.keep) == some(boards)
+  }
+
+  // It only succeeds once they're gone, and assignees are looked at after that.
+  claim before assignees.drop_those_without_access(_, tasks) {
+    remove_cards(_, tasks, _) returned _
+  }
+
+  claim if succeeds { assignees.drop_those_without_access returned _ }
+
   seen = caller.viewer.task()
   leaving = whereabouts(edit tx, seen)[0].recalled_from(recall.keep)
     else fail error.conflict("The task isn't on one of the boards to keep.", code: "not_on_board")
