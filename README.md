@@ -32,14 +32,21 @@ The last reply is:
 
     {"items":[{"id":1,"title":"Translate the manual","description":"","is_finished":true,"home_board_id":2,"cards":[{"board_id":2,"column_id":6}],"assignee_ids":[2]}]}
 
+### Accounts and tokens
+
+- **Account 1 answers to `ADMIN_TOKEN` alone.** To change that token, restart every copy with the new one. A token that an earlier version issued to account 1 ends when this version first starts.
+- **Staff can sign in as anyone but account 1,** by issuing that person a token. That ends the person's own token, and opens all of their boards.
+- **To lock someone out,** call `POST /accounts/:id/token` for them, and give the new token to nobody. Accounts can't be removed or demoted, and they stay on their boards. If they were staff, also replace any token that they may have issued, including those of accounts that they added.
+- **There's no rate limit.** Someone who keeps making the heaviest changes can hold up everyone else until you lock them out.
+
 ## Routes
 
-A *card* is a task's place on one board. A task's *viewers* are the members of all of its boards. `?` marks a field that may be left out.
+A *card* is a task's place on one board. A task's *viewers* are the members of all of its boards. Removing someone from a board leaves them any task that they shared with another board of theirs, so recall it to end that. `?` marks a field that may be left out.
 
 | Route | Body | Who | What it does |
 |-|-|-|-|
 | `POST /accounts` | `name`, `role` | Staff | Adds a `member` or a `staff` account |
-| `POST /accounts/:id/token` | | Staff | Issues a bearer token, which ends the last one |
+| `POST /accounts/:id/token` | | Staff | Issues a bearer token, which ends the last one. For account 1, it gets 409 `admin_account` |
 | `GET /me`, `GET /accounts` | | Signed in | Shows you, or lists everyone |
 | `GET /me/tasks` | | Signed in | Lists your work, oldest first. `?is_finished=` filters it |
 | `GET /boards` | | Signed in | Lists your boards |
@@ -64,6 +71,7 @@ A *card* is a task's place on one board. A task's *viewers* are the members of a
 | `PATCH /tasks/:task` | `title?`, `description?` | Viewer | Rewords it |
 | `POST /tasks/:task/finish`, `/reopen` | | Viewer | Finishes or reopens it on every board |
 | `PUT`, `DELETE /tasks/:task/assignees/:account` | | Viewer | Assigns or unassigns one of its viewers |
+| `POST /tasks/:task/recall` | `keep` | Member of its home | Takes it off every board but its home and those whose ids are in `keep`, and drops the assignees who no longer see it |
 | `DELETE /tasks/:task` | | Member of its home | Deletes it from every board |
 | `GET /healthz` | | Anyone | Says whether the server is ready |
 
@@ -78,10 +86,11 @@ Changes run one at a time, across all boards. That allowed about 400 a second on
 - A combined column is only removed after the other is saved with all the cards that were read from each, in the order that they had.
 - The positions that are written for an order put it in that order, with no ties, whatever positions were read. Only the card that's moved can get a lower one, so the others don't slip behind a reader's next page.
 - Deleting a board or a column discards exactly the tasks that were found to be on no other board. Each other task that loses its home goes to the first of its remaining boards, as they were listed.
+- A recall picks exactly those of the task's boards, as they were listed, that are neither its home nor kept. It picks none, and fails, if a kept board isn't among them. It only succeeds once it has asked to remove those cards, and then to drop the assignees without access.
 - No change writes to an account, or reaches a board or anything on one, before it has the one lock that they all share and has then checked its token again. That covers each statement that gets its table from `rows()` or `for_staff` in src/access.stet, as all of them do.
-- A caller is only let in as a board's admin, or allowed to remove someone else from it, if that's the role that was found for them. A request to delete a task only succeeds if they were found to belong to its home.
+- A caller is only let in as a board's admin, or allowed to remove someone else from it, if that's the role that was found for them. A request to delete or recall a task only succeeds if they were found to belong to its home.
 
-These proofs stop at the SQL. The statements that find cards, tasks and roles, that list a task's boards oldest first, and that write the positions and the plans are only tested. So are the check of a token, the splitting of a board's tasks into batches, and the library's lock.
+These proofs stop at the SQL. The statements that find cards, tasks and roles, that list a task's boards oldest first, that write the positions and the plans, and that remove a recall's cards and assignees are only tested. So are the check of a token, the splitting of a board's tasks into batches, and the library's lock.
 
 **Checked by the database, which refuses a change that would break one:**
 - A task is on a board at most once, and its home is a board that it's on.
@@ -90,6 +99,7 @@ These proofs stop at the SQL. The statements that find cards, tasks and roles, t
 - No task is discarded while it has a card, and none is left without one.
 - Every assignee belongs to one of the task's boards. One who still does is never dropped, unless the change flags them as unassigned, which only that route does.
 - Every board has an admin, one finished column and an open one.
+- Account 1 has no stored token.
 
 **Only tested:** who may see and change what, apart from the above; where new, finished and reopened cards land; each person's list; the quotas; and that a change is made wholly and once.
 
@@ -97,8 +107,8 @@ These proofs stop at the SQL. The statements that find cards, tasks and roles, t
 |-|-|
 | src/main.tests | Four people with different boards and roles send 1,500 random requests. After each, its status and every board and list have to match a plain model. Names and titles aren't compared |
 | src/races.tests | Two people change the same tasks at once, and it has to end as the model does in one order or the other |
-| src/faults.tests | Crashes and lost messages while deleting a board or a task, removing a column or a member, and combining columns. It samples the possible faults |
+| src/faults.tests | Crashes and lost messages while deleting a board or a task, recalling a task, removing a column or a member, and combining columns. It samples the possible faults |
 | src/task_view.tests | A task's viewer is sent the same bytes whatever its other boards and their columns are called, and whatever else is on them. NOTES.md says what they do learn. Timing isn't compared |
 | src/access.tests | Each route, as someone from another team |
-| src/accounts.tests | A token is replaced while each kind of caller is sending a change |
+| src/accounts.tests | A token is replaced while each kind of caller is sending a change. An upgrade ends account 1's token, and no other |
 | test/ and slow/ | The built program, as two copies, at full quotas and under the plans that Postgres keeps. They limit how long the heaviest changes take |
