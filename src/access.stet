@@ -230,6 +230,13 @@ pub fn boards_of(caller: Colleague) -> sql.Rows<Boards> {
   Boards.rows().where("id in (select membership.board_id from {mine})").read_only()
 }
 
+// What everyone who is signed in may know of a board that takes offers.
+pub data Listing is Json, Row { id: Id<Boards>, name: Text }
+
+pub fn directory() -> sql.Rows<Listing> {
+  "select id, name from {Boards.rows()} where takes_offers"
+}
+
 pub fn count_boards_made_by(edit tx: Tx, caller: Colleague) -> Int {
   made = Boards.rows().where("created_by = {caller.account_id}")
   row.required(tx.one<Int>("select count(*) from {made}"))

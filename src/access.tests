@@ -56,6 +56,8 @@ test "each route keeps teams apart" {
       // Everyone is a colleague, whom any board's admin may look up and add to that board.
       :shared("GET /accounts"),
       :shared_input("PUT /boards/:board/members/:account", "account"),
+      // A board that takes offers shows everyone its id and name.
+      :shared("GET /directory"),
       // Someone who leaves a board keeps their account.
       :outlives_removal("GET /me"),
       // This would sign the test's own clients out, so accounts.tests covers it.

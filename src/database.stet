@@ -191,5 +191,12 @@ pub Migrations is db.Schema {
         alter table account validate constraint admin_has_no_token
         """,
     ),
+    db.step(
+      "board_takes_offers",
+      """
+        alter table board add column takes_offers boolean not null default false;
+        create index board_in_directory on board (id) where takes_offers
+        """,
+    ),
   ]
 }

@@ -57,6 +57,10 @@ pub fn TestBoard.admit(self, client: TestClient, role: Str = "member") {
   expect @admin.put(@member_path(client), body).status() == 200
 }
 
+pub fn TestBoard.take_offers(self, is_on: Bool = true) {
+  expect @admin.patch(@path, json.object().put("takes_offers", is_on).finish()).status() == 200
+}
+
 pub fn TestBoard.column_path(self, column: Int) -> Text { "{@path}/columns/{column}" }
 
 pub fn TestBoard.column_names(self) -> List<Text> { texts(@admin.get(@path), "columns", "name") }
