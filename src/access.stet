@@ -487,3 +487,35 @@ pub fn tasks_assigned_to(caller: Colleague) -> sql.Rows<Tasks> {
   mine = Assignees.rows().where("account_id = {caller.account_id}")
   Tasks.rows().where("id in (select assignee.task_id from {mine})").read_only()
 }
+
+// ## Offers
+
+pub type Offers {}
+
+Offers is tables.Shared {
+  name = "offer"
+  fixed = ["task_id", "board_id", "offered_by", "as_home", "title", "description"]
+}
+
+pub Offers is row_ids.Table {
+  Key = Int
+  fn column() -> row_ids.Column { Offers.whole().ids_in("id") }
+}
+
+pub fn SeenTasks.offers(self) -> sql.Writable<Offers, sql.Everyone> {
+  Offers.rows().where("task_id = any({@ids})")
+}
+
+pub fn SeenTasks.waiting_offers(self) -> sql.Writable<Offers, sql.Everyone> {
+  @offers().where("state = 'waiting'")
+}
+
+fn offers_waiting_at(board: Id<Boards>) -> sql.Rows<Offers> {
+  Offers.rows().where("board_id = {board} and state = 'waiting'").read_only()
+}
+
+pub fn Member.waiting_offers(self) -> sql.Rows<Offers> { offers_waiting_at(@board_id) }
+
+pub fn count_offers_waiting_at(edit tx: Tx, board: Listing) -> Int {
+  row.required(tx.one<Int>("select count(*) from {offers_waiting_at(board.id)}"))
+}

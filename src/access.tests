@@ -1,8 +1,13 @@
 import server/access_test { Customer }
+import server/db { Schema }
 import server/request_search
 import server/scenarios
 import server/test_db
-import ./helpers { assign, field, new_board, person, recall, staff, with_server }
+import ./database
+import ./main
+import ./helpers {
+  admin_token, assign, field, new_board, offer, person, recall, staff, with_server,
+}
 
 with scenarios
 
@@ -22,10 +27,16 @@ fn set_up_team(name: Str) -> Customer {
   _ = admin.post("{first.column_path(spare)}/move", field("before", first.done))
   _ = first.combine(spare, into: first.doing)
 
+  // A board's name is public once it takes offers, so this one's doesn't have the team's in it.
+  inbox = new_board(admin, "Inbox")
+  inbox.take_offers()
+  for id in ids { _ = offer(admin, id, inbox.id) }
+
   for list in [
     "/boards",
     "/me/tasks",
     "{first.path}/members",
+    "{inbox.path}/offers",
     "{first.column_path(first.to_do)}/cards",
   ] {
     _ = admin.get("{list}?after={admin.get("{list}?limit=1").text_at("next")}")
@@ -46,18 +57,36 @@ fn set_up_team(name: Str) -> Customer {
   }
 }
 
+// Gives each table a range of its own, or the test can take a column's id for a board's.
+const separate_ids: Sql = """
+  select setval('board_id_seq', 1000), setval('board_column_id_seq', 2000),
+    setval('task_id_seq', 3000), setval('offer_id_seq', 4000)
+  """
+
+fn with_separate_ids(scene: fn()) {
+  settings = ["ADMIN_TOKEN={admin_token}"]
+  test_db.run(
+    main.main,
+    database.Migrations.steps,
+    settings: settings,
+    inserts: [separate_ids],
+    scene,
+  )
+}
+
 test "each route keeps teams apart" {
   set_time_limit(10m)
 
   access_test.run(
-    with_server,
+    with_separate_ids,
     set_up_team,
     [
       // Everyone is a colleague, whom any board's admin may look up and add to that board.
       :shared("GET /accounts"),
       :shared_input("PUT /boards/:board/members/:account", "account"),
-      // A board that takes offers shows everyone its id and name.
+      // A board that takes offers shows everyone its id and name, and anyone may make it one.
       :shared("GET /directory"),
+      :shared_input("POST /tasks/:task/offers", "board_id"),
       // Someone who leaves a board keeps their account.
       :outlives_removal("GET /me"),
       // This would sign the test's own clients out, so accounts.tests covers it.

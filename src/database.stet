@@ -198,5 +198,24 @@ pub Migrations is db.Schema {
         create index board_in_directory on board (id) where takes_offers
         """,
     ),
+    // An older build doesn't lapse offers, so one could outlast a recall.
+    db.step(
+      "create_offer",
+      """
+        create table offer (
+          id bigserial primary key,
+          task_id bigint not null references task on delete cascade,
+          board_id bigint not null references board on delete cascade,
+          offered_by bigint not null references account,
+          as_home boolean not null,
+          state text not null default 'waiting'
+            check (state in ('waiting', 'accepted', 'declined', 'withdrawn', 'lapsed')),
+          title text not null,
+          description text not null,
+          constraint offered_once unique (task_id, board_id));
+        create index offer_by_board on offer (board_id, state, id);
+        create index offer_by_maker on offer (offered_by, state, task_id)
+        """,
+    ).block_rollback(),
   ]
 }

@@ -106,6 +106,11 @@ pub fn recall(client: TestClient, task: Int, keep: [Int]) -> Reply {
   client.post("/tasks/{task}/recall", json.object().put("keep", keep).finish())
 }
 
+pub fn offer(client: TestClient, task: Int, board: Int, as_home: Bool = false) -> Reply {
+  body = json.object().put("board_id", board).put("as_home", as_home).finish()
+  client.post("/tasks/{task}/offers", body)
+}
+
 pub fn assignee_ids(viewer: TestClient, task: Int) -> List<Int> {
   json.decode<List<Int>>(viewer.get("/tasks/{task}").json_at("assignee_ids"))
 }

@@ -47,6 +47,7 @@ import ./database
 import ./finishing
 import ./members
 import ./my_work
+import ./offers
 import ./removal
 import ./task_routes
 
@@ -65,6 +66,7 @@ fn add_routes(edit router: http.Router<Credential>) {
   finishing.add_routes(edit router)
   assignees.add_routes(edit router)
   my_work.add_routes(edit router)
+  offers.add_routes(edit router)
   router.health("/healthz", () => true)
 
   // These can touch every task of a full board, on all of its other boards too. That can take

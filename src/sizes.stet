@@ -21,6 +21,8 @@ pub table Quota      | most: Int {
   cards_per_board    | 10_000
   columns_per_board  | 100
   members_per_board  | 1_000
+  offers_per_board   | 1_000  // These two count the offers that are waiting.
+  offers_per_task    | 20
 }
 
 // Fails with 409 unless there's room for one more than `used`.

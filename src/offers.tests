@@ -1,0 +1,113 @@
+import server/scenarios
+import ./helpers { field, id_of, new_board, offer, texts, with_server }
+import ./teams { Teams, expect_conflict, set_up, waiting_at }
+
+with scenarios
+
+test "a board that takes no offers gets the same refusal as one that doesn't exist" {
+  with_server(() => {
+    Teams { ann, bo, cy, europe, task, other, .. } = set_up()
+    expect texts(bo.get("/directory"), "items", "name") == ["Asia", "Africa"]
+    missing = offer(cy, other, 999_999)
+    expect missing.status() == 404
+    for reply in [offer(cy, other, europe.id), offer(ann, task, europe.id)] {
+      expect reply.status() == 404 and reply.body == missing.body
+    }
+
+    europe.take_offers()
+    expect offer(cy, other, europe.id).status() == 201
+    europe.take_offers(false)
+    expect waiting_at(europe) == ["X"]
+    expect offer(cy, other, europe.id).body == missing.body
+  })
+}
+
+test "an offer shows the task as it was, and gives the board nothing more" {
+  with_server(() => {
+    teams = set_up()
+    Teams { ann, bo, cy, asia, task, .. } = teams
+    expect ann.patch(teams.path(), `{"description":"By Friday"}`).status() == 200
+    made = bo.post("{teams.path()}/offers", field("board_id", asia.id))
+    expect made.status() == 201
+    expect made.body
+      == `{"id":1,"task_id":1,"board_id":2,"offered_by":3,"as_home":false,`
+        + `"state":"waiting","title":"Translate","description":"By Friday"}`
+    expect_conflict(offer(ann, task, asia.id, as_home: each(false, true)), "already_offered")
+
+    expect ann.patch(teams.path(), `{"title":"Print","description":"Now"}`).status() == 200
+    expect cy.get("{asia.path}/offers").json_at("items") == "[{made.body}]"
+    expect ann.get("{teams.path()}/offers").json_at("items") == "[{made.body}]"
+
+    for path in [teams.path(), "{teams.path()}/offers"] { expect cy.get(path).status() == 404 }
+    expect cy.post("{asia.path}/cards", field("task_id", task)).status() == 404
+    expect_conflict(ann.put("{teams.path()}/assignees/{id_of(cy)}", ""), "no_access")
+    expect bo.get("{asia.path}/offers").status() == 404
+  })
+}
+
+test "only a member of the home may offer that, and no board is offered what it has" {
+  with_server(() => {
+    teams = set_up()
+    Teams { ann, cy, di, europe, asia, africa, task, .. } = teams
+    expect offer(di, task, asia.id, as_home: true).status() == 404
+    africa.admit(ann)
+    expect ann.post("{africa.path}/cards", field("task_id", task)).status() == 201
+    for board in [asia.id, europe.id, 999_999] {
+      expect offer(di, task, board, as_home: true).status() == 403
+    }
+
+    europe.take_offers()
+    expect_conflict(offer(ann, task, europe.id, as_home: true), "already_on_board")
+    _ = teams.offer(ann, africa, as_home: true)
+    expect_conflict(offer(ann, task, africa.id), "already_on_board")
+    _ = teams.offer(di, asia)
+    expect cy.get("{asia.path}/offers").int_at("items.0.offered_by") == id_of(di)
+  })
+}
+
+test "a task may have 20 offers waiting" {
+  with_server(() => {
+    teams = set_up()
+    Teams { ann, bo, cy, asia, task, other, .. } = teams
+    boards = List.filled_by(20, n => new_board(cy, "Board {n}"))
+    for board in boards {
+      board.take_offers()
+      _ = teams.offer(ann, board)
+    }
+
+    expect_conflict(offer(bo, task, asia.id), "quota")
+    expect_conflict(offer(bo, task, boards[0].id), "already_offered")
+    expect offer(cy, other, boards[0].id).status() == 201
+  })
+}
+
+test "offers are listed oldest first, a page at a time" {
+  with_server(() => {
+    teams = set_up()
+    Teams { ann, cy, di, asia, africa, other, .. } = teams
+    expect offer(cy, other, africa.id).status() == 201
+    for board in [africa, asia] { _ = teams.offer(ann, board) }
+
+    for (reader, path, ids) in [(di, "{africa.path}", (1, 2)), (ann, teams.path(), (2, 3))] {
+      first = reader.get("{path}/offers?limit=1")
+      rest = reader.get("{path}/offers?after={first.text_at("next")}")
+      expect texts(first, "items", "id") == ["{ids.0}"]
+        and texts(rest, "items", "id") == ["{ids.1}"]
+    }
+  })
+}
+
+test "an offer doesn't keep its task, and is deleted with that or with the offered board" {
+  with_server(() => {
+    teams = set_up()
+    Teams { ann, di, europe, asia, africa, task, .. } = teams
+    for board in [asia, africa] { _ = teams.offer(ann, board) }
+    expect di.delete(africa.path).status() == 204
+    expect texts(ann.get("{teams.path()}/offers"), "items", "board_id") == ["{asia.id}"]
+
+    expect_conflict(ann.delete("{europe.path}/cards/{task}"), "last_board")
+    removed = each(teams.path(), europe.column_path(europe.to_do), europe.path)
+    expect ann.delete(removed).status() == 204
+    expect waiting_at(asia).is_empty() and asia.picture() == "[X] [] []"
+  })
+}
