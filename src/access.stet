@@ -172,10 +172,13 @@ pub Member is verbs.Caller<Credential> {
 }
 
 fn find_member(edit tx: Tx, account: Id<Accounts>, board_id: Id<Boards>) -> Member {
-  role = error.found(tx.one<BoardRole>("""
+  Member { account_id: account, board_id, role: error.found(role_on(edit tx, account, board_id)) }
+}
+
+fn role_on(edit tx: Tx, account: Id<Accounts>, board_id: Id<Boards>) -> BoardRole? {
+  tx.one<BoardRole>("""
     select role from {Memberships.rows()} where board_id = {board_id} and account_id = {account}
-    """))
-  Member { account_id: account, board_id, role }
+    """)
 }
 
 // A member who runs the board. Its other members get 403.
@@ -502,6 +505,10 @@ pub Offers is row_ids.Table {
   fn column() -> row_ids.Column { Offers.whole().ids_in("id") }
 }
 
+pub type OfferState = waiting | accepted | declined | withdrawn | lapsed
+pub OfferState is Json
+pub OfferState is Row
+
 pub fn SeenTasks.offers(self) -> sql.Writable<Offers, sql.Everyone> {
   Offers.rows().where("task_id = any({@ids})")
 }
@@ -519,3 +526,65 @@ pub fn Member.waiting_offers(self) -> sql.Rows<Offers> { offers_waiting_at(@boar
 pub fn count_offers_waiting_at(edit tx: Tx, board: Listing) -> Int {
   row.required(tx.one<Int>("select count(*) from {offers_waiting_at(board.id)}"))
 }
+
+// ## The two sides of an offer
+
+pub data OfOffer { offer: Id<Offers> }
+
+data Terms is Row { id: Id<Offers>, task_id: Id<Tasks>, board_id: Id<Boards> }
+
+// Someone's role on the offered board, and whether they see the task.
+data Sides { role: BoardRole?, is_viewer: Bool }
+
+// Someone who is on neither side gets 404, as if the offer didn't exist.
+fn find_offer(edit tx: Tx, account: Id<Accounts>, id: Id<Offers>) -> (Terms, Sides) {
+  offer = error.found(tx.find<Terms>(Offers.rows(), id))
+  role = role_on(edit tx, account, offer.board_id)
+  is_viewer = sees_all(edit tx, account, [offer.task_id])
+  if role is none and not is_viewer { fail error.not_found() }
+  (offer, Sides { role, is_viewer })
+}
+
+// Fails with 409 unless the offer is waiting. A caller's `admit` doesn't check that, since a retry
+// has to be admitted to get its first reply.
+fn Terms.end(self, edit tx: Tx, state: OfferState) {
+  changed = tx.execute_and_count("""
+    update {Offers.rows()} set state = {state} where id = {@id} and state = 'waiting'
+    """)
+  if changed == 0 {
+    fail error.conflict("That offer has ended.", code: "offer_ended")
+  }
+}
+
+// A member of the board that the offer in the path was made to. The task's other viewers get 403.
+pub check Recipient { pub member: Member, offer: Terms }
+
+pub Recipient is verbs.Caller<Credential> {
+  checks = ["member of the offered board"]
+
+  fn admit(take by: SignedIn<Credential>, given: OfOffer, edit tx: Tx) -> Recipient {
+    take_turn(edit tx, by.id)
+    account_id = by.id.account_id
+    (offer, sides) = find_offer(edit tx, account_id, given.offer)
+    role = sides.role else fail error.forbidden("Only the offered board's members may do that.")
+    Recipient { member: Member { account_id, board_id: offer.board_id, role }, offer }
+  }
+}
+
+pub fn Recipient.decline(self, edit tx: Tx) { @offer.end(edit tx, :declined) }
+
+// Any viewer of the task that the offer in the path is of. The board's other members get 403.
+pub check Sender { offer: Terms }
+
+pub Sender is verbs.Caller<Credential> {
+  checks = ["member of one of the task's boards"]
+
+  fn admit(take by: SignedIn<Credential>, given: OfOffer, edit tx: Tx) -> Sender {
+    take_turn(edit tx, by.id)
+    (offer, sides) = find_offer(edit tx, by.id.account_id, given.offer)
+    if not sides.is_viewer { fail error.forbidden("Only the task's viewers may do that.") }
+    Sender { offer }
+  }
+}
+
+pub fn Sender.withdraw(self, edit tx: Tx) { @offer.end(edit tx, :withdrawn) }

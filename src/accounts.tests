@@ -3,7 +3,9 @@ import server/db { Schema }
 import server/scenarios { TestClient, anonymous, kill, start }
 import server/test_db
 import ./database
-import ./helpers { admin_token, id_of, new_board, person, staff, texts, with_server, with_token }
+import ./helpers {
+  admin_token, id_of, new_board, offer, person, staff, texts, with_server, with_token,
+}
 import ./main
 
 with scenarios
@@ -110,11 +112,15 @@ test "no change is made under a token that has ended since the request began" {
     ("PATCH", "/boards/1", `{"name":"Mine"}`),
     ("PATCH", "/tasks/1", `{"title":"b"}`),
     ("POST", "/tasks/1/recall", `{"keep":[]}`),
+    ("POST", "/offers/1/decline", `{}`),
+    ("POST", "/offers/1/withdraw", `{}`),
   )
   with_server(() => {
     leaver = person("leaver", role: "staff")
     board = new_board(leaver, "Europe")
-    _ = board.add("a", board.to_do)
+    inbox = new_board(leaver, "Inbox")
+    inbox.take_offers()
+    expect offer(leaver, board.add("a", board.to_do), inbox.id).status() == 201
     expect send_as_token_ends(leaver, method, path, body) == 401
   })
 }

@@ -217,5 +217,6 @@ pub Migrations is db.Schema {
         create index offer_by_maker on offer (offered_by, state, task_id)
         """,
     ).block_rollback(),
+    db_rules.on_update("offer_ends_once", "offer", "old.state = 'waiting'"),
   ]
 }

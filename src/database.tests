@@ -3,7 +3,8 @@ import error
 import sql
 import server/scenarios
 import server/test_db
-import ./helpers { assign, new_board, person, with_server }
+import ./helpers { answer, assign, new_board, person, with_server }
+import ./teams { set_up }
 
 with scenarios
 
@@ -66,6 +67,16 @@ test "dropping an assignee who has access is reported as the server's fault" {
     assign(board.add("a", board.to_do), [ann])
     with db.Pool = db.new_pool(), db.Db = test_db.of_scene() {
       expect db.execute("delete from assignee") fails error.Error { status: 500, .. }
+    }
+  })
+}
+
+test "the database refuses to change an offer that has ended" {
+  with_server(() => {
+    teams = set_up()
+    expect answer(teams.cy, teams.offer(teams.bo, teams.asia), "decline").status() == 204
+    for state in ["waiting", "accepted"] {
+      expect refusal("update offer set state = {state}").contains("offer_ends_once")
     }
   })
 }

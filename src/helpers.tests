@@ -111,6 +111,11 @@ pub fn offer(client: TestClient, task: Int, board: Int, as_home: Bool = false) -
   client.post("/tasks/{task}/offers", body)
 }
 
+// `verb` is "accept", "decline" or "withdraw".
+pub fn answer(client: TestClient, id: Int, verb: Str, body: Str = "\{}") -> Reply {
+  client.post("/offers/{id}/{verb}", body)
+}
+
 pub fn assignee_ids(viewer: TestClient, task: Int) -> List<Int> {
   json.decode<List<Int>>(viewer.get("/tasks/{task}").json_at("assignee_ids"))
 }

@@ -38,6 +38,7 @@ import server/owned
 import server/tables
 import ./access { Credential, Role }
 import ./accounts
+import ./answering
 import ./assignees
 import ./boards
 import ./cards
@@ -67,6 +68,7 @@ fn add_routes(edit router: http.Router<Credential>) {
   assignees.add_routes(edit router)
   my_work.add_routes(edit router)
   offers.add_routes(edit router)
+  answering.add_routes(edit router)
   router.health("/healthz", () => true)
 
   // These can touch every task of a full board, on all of its other boards too. That can take

@@ -7,7 +7,7 @@ import server/http { Created }
 import server/row
 import server/row_ids { Id }
 import server/verbs { Verbs }
-import ./access { Accounts, Boards, Credential, Listing, Member, Offers, Tasks, Viewer }
+import ./access { Accounts, Boards, Credential, Listing, Member, OfferState, Offers, Tasks, Viewer }
 import ./sizes { Paging, Quota }
 import ./task_view
 
@@ -17,10 +17,6 @@ pub fn add_routes(edit router: http.Router<Credential>) {
   router.query("GET /boards/:board/offers", list_offers_to_board)
 }
 
-type State = waiting | accepted | declined | withdrawn | lapsed
-State is Json
-State is Row
-
 // The title and the description are copies, so the offered board doesn't see later edits.
 data Offer is Json, Row {
   id: Id<Offers>,
@@ -28,7 +24,7 @@ data Offer is Json, Row {
   board_id: Id<Boards>,
   offered_by: Id<Accounts>,
   as_home: Bool,
-  state: State,
+  state: OfferState,
   title: Text,
   description: Text,
 }

@@ -1,5 +1,5 @@
 import server/scenarios
-import ./helpers { field, id_of, new_board, offer, texts, with_server }
+import ./helpers { answer, field, id_of, new_board, offer, texts, with_server }
 import ./teams { Teams, expect_conflict, set_up, waiting_at }
 
 with scenarios
@@ -78,6 +78,12 @@ test "a task may have 20 offers waiting" {
     expect_conflict(offer(bo, task, asia.id), "quota")
     expect_conflict(offer(bo, task, boards[0].id), "already_offered")
     expect offer(cy, other, boards[0].id).status() == 201
+
+    // An ended offer leaves room, and a refused one doesn't replace it.
+    expect answer(cy, 1, "decline").status() == 204
+    _ = teams.offer(bo, asia)
+    expect_conflict(offer(bo, task, boards[0].id), "quota")
+    expect teams.states(bo)[0] == "declined"
   })
 }
 
