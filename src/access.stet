@@ -517,6 +517,31 @@ pub fn SeenTasks.waiting_offers(self) -> sql.Writable<Offers, sql.Everyone> {
   @offers().where("state = 'waiting'")
 }
 
+// The waiting offers whose board has what was offered, or whose maker could no longer make them.
+// As in `assignees_without_access`, each subquery is a lookup.
+pub fn SeenTasks.stale_offers(self) -> sql.Writable<Offers, sql.Everyone> {
+  @waiting_offers().where("""
+    case when as_home then exists (
+      select 1 from {@tasks()} where task.id = offer.task_id and (
+        task.home_board_id = offer.board_id or not exists (
+          select 1 from {Memberships.rows()}
+          where membership.board_id = task.home_board_id
+            and membership.account_id = offer.offered_by)))
+    else exists (
+      select 1 from {@cards()} where card.task_id = offer.task_id and card.board_id = offer.board_id
+    ) or not exists (
+      select 1 from {@cards()} where card.task_id = offer.task_id and exists (
+        select 1 from {Memberships.rows()}
+        where membership.board_id = card.board_id and membership.account_id = offer.offered_by))
+    end
+    """)
+}
+
+pub fn Member.cards_offered_by(self, account: Id<Accounts>) -> sql.Rows<Cards> {
+  theirs = Offers.rows().where("offered_by = {account} and state = 'waiting'")
+  @cards().where("task_id in (select offer.task_id from {theirs})").read_only()
+}
+
 fn offers_waiting_at(board: Id<Boards>) -> sql.Rows<Offers> {
   Offers.rows().where("board_id = {board} and state = 'waiting'").read_only()
 }

@@ -10,6 +10,7 @@ import server/verbs { Verbs }
 import ./access { Boards, Cards, Columns, Credential, Member, Tasks, Viewer }
 import ./columns { Column }
 import ./finishing
+import ./lapsing
 import ./ordering { Slot }
 import ./sizes { Paging, Quota }
 import ./task_view { TaskView }
@@ -46,6 +47,7 @@ fn share_task(member: Member, edit tx: Tx, sharing: Sharing) -> Created<TaskView
   }
 
   append(edit tx, member, viewer, column)
+  lapsing.lapse_stale_offers(edit tx, viewer.task())
   Created(task_view.one(edit tx, viewer))
 }
 

@@ -9,6 +9,7 @@ import server/row_ids { Id }
 import server/verbs { Verbs }
 import ./access { Accounts, Admin, BoardRole, Credential, Member, Person, Tasks }
 import ./assignees
+import ./lapsing
 import ./sizes { Paging, Quota }
 
 pub fn add_routes(edit router: http.Router<Credential>) {
@@ -48,7 +49,10 @@ fn remove_member(member: Member, edit tx: Tx, account: Id<Accounts>) {
   // This comes first, since a member who is leaving won't see these tasks afterward.
   ids = tx.all<Id<Tasks>>("select task_id from {member.cards_assigned_to(account)}")
   assigned = member.see_in_batches(edit tx, ids)
+  offered_ids = tx.all<Id<Tasks>>("select task_id from {member.cards_offered_by(account)}")
+  offered = member.see_in_batches(edit tx, offered_ids)
 
   tx.must_change(member.end_membership(account))
   for seen in assigned { assignees.drop_those_without_access(edit tx, seen) }
+  for seen in offered { lapsing.lapse_stale_offers(edit tx, seen) }
 }

@@ -10,6 +10,7 @@ import ./assignees
 import ./cards
 import ./columns
 import ./homes { NewHome, Whereabouts }
+import ./lapsing
 import ./task_view { TaskView }
 
 pub fn add_routes(edit router: http.Router<Credential>) {
@@ -61,7 +62,7 @@ fn delete_task(viewer: Viewer, edit tx: Tx) {
 
 data Recall is Json { keep: List<Id<Boards>> }
 
-// Takes the task off every board but its home and those to keep.
+// Takes the task off every board but its home and those to keep, and lapses its offers.
 fn recall_task(caller: HomeMember, edit tx: Tx, recall: Recall) -> TaskView {
   // It removes the cards that were worked out for this task and these boards, and no others.
   claim before remove_cards(_, tasks, boards) {
@@ -83,6 +84,7 @@ fn recall_task(caller: HomeMember, edit tx: Tx, recall: Recall) -> TaskView {
 
   remove_cards(edit tx, seen, leaving)
   assignees.drop_those_without_access(edit tx, seen)
+  lapsing.lapse_all_offers(edit tx, seen)
   task_view.one(edit tx, caller.viewer)
 }
 
@@ -91,7 +93,7 @@ fn remove_cards(edit tx: Tx, seen: SeenTasks, boards: [Id<Boards>]) {
 }
 
 // Removes these tasks' cards from the member's board. Those that are on no other are discarded. The
-// rest get a new home if they need one, and lose any assignee who only saw them here.
+// rest get a new home if they need one, and lose any assignee or offer that relied on this board.
 fn take_off_board(edit tx: Tx, member: Member, ids: [Id<Tasks>]) {
   claim if succeeds {
     last Member.see_in_batches(_, _, ids) returned batches
@@ -119,6 +121,7 @@ fn take_batch_off_board(edit tx: Tx, member: Member, seen: SeenTasks) {
   discard(edit tx, seen, plan.discarded)
   rehome(edit tx, seen, plan.rehomed)
   assignees.drop_those_without_access(edit tx, seen)
+  lapsing.lapse_stale_offers(edit tx, seen)
 }
 
 // A card keeps its id as it moves, so the ids say which board has had a task longest.
