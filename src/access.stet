@@ -556,7 +556,7 @@ pub fn count_offers_waiting_at(edit tx: Tx, board: Listing) -> Int {
 
 pub data OfOffer { offer: Id<Offers> }
 
-data Terms is Row { id: Id<Offers>, task_id: Id<Tasks>, board_id: Id<Boards> }
+data Terms is Row { id: Id<Offers>, task_id: Id<Tasks>, board_id: Id<Boards>, as_home: Bool }
 
 // Someone's role on the offered board, and whether they see the task.
 data Sides { role: BoardRole?, is_viewer: Bool }
@@ -594,6 +594,14 @@ pub Recipient is verbs.Caller<Credential> {
     role = sides.role else fail error.forbidden("Only the offered board's members may do that.")
     Recipient { member: Member { account_id, board_id: offer.board_id, role }, offer }
   }
+}
+
+pub fn Recipient.is_offered_home(self) -> Bool { @offer.as_home }
+
+// A recipient's only way to the task. They have to give it a card on their board, if it has none.
+pub fn Recipient.accept(self, edit tx: Tx) -> Viewer {
+  @offer.end(edit tx, :accepted)
+  Viewer { account_id: @member.account_id, task_id: @offer.task_id }
 }
 
 pub fn Recipient.decline(self, edit tx: Tx) { @offer.end(edit tx, :declined) }

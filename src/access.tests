@@ -4,14 +4,12 @@ import server/request_search
 import server/scenarios
 import server/test_db
 import ./database
+import ./helpers { admin_token, answer, assign, field, new_board, offer, person, recall, staff }
 import ./main
-import ./helpers {
-  admin_token, assign, field, new_board, offer, person, recall, staff, with_server,
-}
 
 with scenarios
 
-// A team with two boards. It sends each route a request that works, for the tests below to copy.
+// A team with three boards. It sends each route a request that works, for the tests below to copy.
 fn set_up_team(name: Str) -> Customer {
   (admin, member, leaver) = (person(name), person("{name} member"), person("{name} leaver"))
   (first, second) = (new_board(admin, "{name} first"), new_board(admin, "{name} second"))
@@ -30,7 +28,10 @@ fn set_up_team(name: Str) -> Customer {
   // A board's name is public once it takes offers, so this one's doesn't have the team's in it.
   inbox = new_board(admin, "Inbox")
   inbox.take_offers()
-  for id in ids { _ = offer(admin, id, inbox.id) }
+  accepted = offer(admin, ids[2], inbox.id).int_at("id")
+  _ = answer(admin, accepted, "accept", field("column_id", inbox.doing))
+  _ = offer(admin, ids[2], inbox.id, as_home: true)
+  for id in ids[..2] { _ = offer(admin, id, inbox.id) }
 
   for list in [
     "/boards",
@@ -100,5 +101,5 @@ test "no sequence of requests panics, or is stopped by one of the database's rul
   seed: request_search.Seed,
 ) {
   set_time_limit(10m)
-  request_search.run(with_server, seed, set_up_team)
+  request_search.run(with_separate_ids, seed, set_up_team)
 }

@@ -112,7 +112,7 @@ test "no change is made under a token that has ended since the request began" {
     ("PATCH", "/boards/1", `{"name":"Mine"}`),
     ("PATCH", "/tasks/1", `{"title":"b"}`),
     ("POST", "/tasks/1/recall", `{"keep":[]}`),
-    ("POST", "/offers/1/decline", `{}`),
+    ("POST", "/offers/1/accept", `{}`),
     ("POST", "/offers/1/withdraw", `{}`),
   )
   with_server(() => {

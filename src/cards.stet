@@ -35,20 +35,25 @@ data Sharing is Json { task_id: Id<Tasks>, column_id: Id<Columns>? = none }
 // Puts a task that the member sees on another board on this one too.
 fn share_task(member: Member, edit tx: Tx, sharing: Sharing) -> Created<TaskView> {
   viewer = member.as_viewer(edit tx, sharing.task_id)
+  share(edit tx, member, viewer, sharing.column_id)
+  Created(task_view.one(edit tx, viewer))
+}
+
+// Puts the viewer's task on the member's board, in the chosen column or else the first that suits.
+pub fn share(edit tx: Tx, member: Member, viewer: Viewer, chosen: Id<Columns>?) {
   task = task_view.one(edit tx, viewer)
   if task.is_on(member.board_id) {
     fail error.conflict("The task is already on this board.", code: "already_on_board")
   }
 
   Quota.boards_per_task.check_room(task.cards.size)
-  column = columns.chosen_or_first(edit tx, member, sharing.column_id, task.is_finished)
+  column = columns.chosen_or_first(edit tx, member, chosen, task.is_finished)
   if column.is_finished != task.is_finished {
     fail error.conflict("Sharing a task can't finish or reopen it.", code: "wrong_column")
   }
 
   append(edit tx, member, viewer, column)
   lapsing.lapse_stale_offers(edit tx, viewer.task())
-  Created(task_view.one(edit tx, viewer))
 }
 
 // Gives the viewer's task a card at the end of one of the member's columns.

@@ -13,13 +13,13 @@ test "an offer lapses for good when its maker is removed, and so does any in a r
     expect answer(bo, his, "withdraw").status() == 404
     europe.admit(bo)
     expect teams.states(ann) == ["lapsed", "waiting"] and waiting_at(asia).is_empty()
-    expect_conflict(answer(cy, his, "decline"), "offer_ended")
+    expect_conflict(answer(cy, his, "accept"), "offer_ended")
 
     expect_conflict(recall(ann, task, keep: [africa.id]), "not_on_board")
     expect teams.states(ann) == ["lapsed", "waiting"]
     expect recall(ann, task, keep: []).status() == 200
     expect teams.states(ann) == ["lapsed", "lapsed"]
-    expect_conflict(answer(di, hers, "decline"), "offer_ended")
+    expect_conflict(answer(di, hers, "accept"), "offer_ended")
   })
 }
 
@@ -41,8 +41,8 @@ test "sharing a task with a board lapses an offer of a card to it, but not one o
   as_home = each(false, true)
   with_server(() => {
     teams = set_up()
-    Teams { ann, di, europe, asia, africa, task, .. } = teams
-    _ = teams.offer(ann, asia)
+    Teams { ann, cy, di, europe, asia, africa, task, .. } = teams
+    id = teams.offer(ann, asia)
     _ = teams.offer(ann, africa, as_home)
     europe.admit(di)
     africa.share(task, africa.to_do)
@@ -51,6 +51,7 @@ test "sharing a task with a board lapses an offer of a card to it, but not one o
 
     expect ann.delete(europe.path).status() == 204
     expect waiting_at(asia).is_empty() and waiting_at(africa).is_empty()
+    expect answer(cy, id, "accept").status() == 404
   })
 }
 

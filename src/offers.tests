@@ -15,10 +15,12 @@ test "a board that takes no offers gets the same refusal as one that doesn't exi
     }
 
     europe.take_offers()
-    expect offer(cy, other, europe.id).status() == 201
+    made = offer(cy, other, europe.id)
+    expect made.status() == 201
     europe.take_offers(false)
     expect waiting_at(europe) == ["X"]
     expect offer(cy, other, europe.id).body == missing.body
+    expect answer(bo, made.int_at("id"), "accept").status() == 200
   })
 }
 
