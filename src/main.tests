@@ -4,32 +4,38 @@ import random
 import server/scenarios
 import ./helpers { with_server }
 import ./mirror { Mirror, people, picture_of }
-import ./model { Action, BoardAction, Model, Request, BoardRole, Task }
+import ./model { Action, BoardAction, Model, Offer, Request, BoardRole, Task }
 
-// Steps that build are likelier than those that remove, so that boards fill up.
-table Step      | weight: Int {
-  show_board    | 1
-  delete_board  | 1
-  set_member    | 6
-  remove_member | 2
-  add_column    | 4
-  move_column   | 2
-  combine       | 3
-  remove_column | 2
-  add_task      | 7
-  share         | 17
-  move_card     | 6
-  remove_card   | 2
-  show_task     | 1
-  delete_task   | 2
-  recall        | 4
-  finish        | 2
-  reopen        | 2
-  assign        | 8
-  unassign      | 2
+// Steps that build are likelier than those that remove, so that boards fill up. Offers have runs of
+// their own, so that they don't crowd out the other steps.
+table Step      | weight: Int | with_offers: Int {
+  show_board    | 1           | 0
+  delete_board  | 1           | 2
+  set_member    | 6           | 4
+  remove_member | 2           | 5
+  add_column    | 4           | 1
+  move_column   | 2           | 0
+  combine       | 3           | 1
+  remove_column | 2           | 2
+  add_task      | 7           | 4
+  share         | 17          | 5
+  move_card     | 6           | 1
+  remove_card   | 2           | 5
+  show_task     | 1           | 0
+  delete_task   | 2           | 1
+  recall        | 4           | 2
+  finish        | 2           | 1
+  reopen        | 2           | 1
+  assign        | 8           | 3
+  unassign      | 2           | 0
+  take_offers   | 0           | 4
+  offer         | 0           | 30
+  accept        | 0           | 10
+  decline       | 0           | 4
+  withdraw      | 0           | 4
 }
 
-type Chooser { rng: random.Rng }
+type Chooser { rng: random.Rng, has_offers: Bool }
 
 fn Chooser.pick<T: Copy + Owned>(edit self, choices: [T]) -> T {
   @rng.choice(choices) else panic("there's nothing to choose from")
@@ -44,8 +50,16 @@ fn Chooser.mostly(edit self, all: [Int], suits: fn(Int) -> Bool) -> Int {
 fn Chooser.request(edit self, model: Model) -> Request {
   if model.boards().size < 3 { return Request { caller: @pick(people), action: :add_board } }
 
-  steps = Step.all.flat_map(step => List.filled(step.weight, step))
-  step: Step = if model.tasks.is_empty() { :add_task } else { @pick(steps) }
+  steps = Step.all.flat_map(
+    step => List.filled(if @has_offers { step.with_offers } else { step.weight }, step)
+  )
+  step: Step = if model.tasks.is_empty() {
+    :add_task
+  } else if @has_offers and model.directory.size < 2 {
+    :take_offers
+  } else {
+    @pick(steps)
+  }
 
   // Most tries would be refused, and keeping them all would leave the boards nearly empty.
   loop {
@@ -94,7 +108,19 @@ fn Chooser.action(edit self, model: Model, step: Step, caller: Int, board: Int) 
     :reopen => :on_task(here, :reopen)
     :assign => :on_task(here, :assign(@mostly(people, id => model.sees(id, here))))
     :unassign => :on_task(here, :unassign(@mostly(people, id => model.is_assigned(id, here))))
+    :take_offers => :on_board(board, :take_offers(@rng.chance(0.8)))
+    :offer =>
+      :on_task(@mostly(tasks, id => model.sees(caller, id)), :offer(board, @rng.chance(0.5)))
+    :accept => :on_offer(@offer(model), :accept(@or_none(column)))
+    :decline => :on_offer(@offer(model), :decline)
+    :withdraw => :on_offer(@offer(model), :withdraw)
   }
+}
+
+// Now and then, it's one that has ended, has been deleted, or is yet to be made.
+fn Chooser.offer(edit self, model: Model) -> Int {
+  offers = List.filled_by(model.last_offer + 1, index => index + 1)
+  @mostly(offers, id => model.waiting_offers().any(offer => offer.id == id))
 }
 
 // Keeps up to two boards, which may be the home, the same one twice, or one that doesn't exist.
@@ -109,10 +135,12 @@ fn Chooser.or_none(edit self, id: Int) -> Int? {
   if @rng.chance(0.3) { none } else { id }
 }
 
-const seeds: List<Int> = [1, 2, 3, 4, 5, 6]
+const seeds_with_offers: List<Int> = [7, 8, 9, 10]
+const seeds: List<Int> = [1, 2, 3, 4, 5, 6] + seeds_with_offers
 
 fn random_requests(seed: Int) -> List<Request> {
-  var chooser = Chooser { rng: random.new(seed) }, model = Model {}
+  var chooser = Chooser { rng: random.new(seed), has_offers: seeds_with_offers.has(seed) }
+  var model = Model {}
   List.filled_by(250, _ => {
     request = chooser.request(model)
     _ = model.answer(request)
@@ -218,4 +246,55 @@ test "the random recalls keep some boards and not others, drop assignees and tak
   expect is_recall_reached((was, now) => was.boards.size > now.boards.size > 1)
   expect is_recall_reached((was, now) => was.assignees.size > now.assignees.size > 0)
   expect is_recall_reached((was, now) => was.is_finished and was.boards.size > now.boards.size)
+}
+
+test "the random requests make and answer offers, and are refused in each way" {
+  for status in [201, 403, 404, 409] {
+    expect is_reached(status, (_, request) => request.action is :on_task(_, :offer(_, _)))
+  }
+
+  for status in [200, 403, 404, 409] {
+    expect is_reached(status, (_, request) => request.action is :on_offer(_, :accept(_)))
+  }
+
+  for status in [204, 403, 404, 409] {
+    expect is_reached(status, (_, request) => request.action is :on_offer(_, :decline))
+    expect is_reached(status, (_, request) => request.action is :on_offer(_, :withdraw))
+  }
+
+  expect is_recall_reached(
+    (was, now) => was.home != was.boards[0] and was.boards.size > now.boards.size
+  )
+}
+
+// Returns each offer that lapses in the random requests, with the action that lapses it.
+fn lapses() -> List<(Action, Offer)> {
+  var found = List<(Action, Offer)>()
+  for seed in seeds_with_offers {
+    var model = Model {}
+    for request in random_requests(seed) {
+      waiting = model.waiting_offers()
+      _ = model.answer(request)
+      for offer in waiting {
+        if model.offers.has(Offer { ..offer, state: :lapsed }) {
+          found.push((request.action, offer))
+        }
+      }
+    }
+  }
+
+  found
+}
+
+test "the random requests lapse offers in each way" {
+  found = lapses()
+  expect found.any(((action, _)) => action is :on_board(_, :delete | :remove_column(_)))
+  for as_home in [false, true] {
+    actions = found.filter(((_, offer)) => offer.as_home == as_home).map(((action, _)) => action)
+    expect actions.any(action => action is :on_board(_, :remove_member(_)))
+    expect actions.any(action => action is :on_board(_, :remove_card(_)))
+    expect actions.any(action => action is :on_task(_, :recall(_)))
+    expect actions.any(action => action is :on_board(_, :share(_, _))) == not as_home
+    expect actions.any(action => action is :on_offer(_, :accept(_))) == as_home
+  }
 }

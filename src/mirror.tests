@@ -3,7 +3,7 @@ import json { Json }
 import server/scenarios { Reply, TestClient }
 import server/test_db
 import ./helpers { field, id_of, person }
-import ./model { BoardAction, Model, Request, BoardRole, TaskAction }
+import ./model { Answer, BoardAction, Model, Offer, Request, BoardRole, TaskAction }
 
 // The accounts' ids, which follow the admin's.
 pub const ann = 2
@@ -38,6 +38,7 @@ pub fn send(client: TestClient, request: Request) -> Reply {
     :add_board => client.post("/boards", `{"name":"Region"}`)
     :on_board(board, action) => send_to_board(client, "/boards/{board}", action)
     :on_task(task, action) => send_to_task(client, "/tasks/{task}", action)
+    :on_offer(offer, answer) => send_to_offer(client, "/offers/{offer}", answer)
   }
 }
 
@@ -45,6 +46,7 @@ fn send_to_board(client: TestClient, path: Str, action: BoardAction) -> Reply {
   match action {
     :show => client.get(path)
     :delete => client.delete(path)
+    :take_offers(is_on) => client.patch(path, json.object().put("takes_offers", is_on).finish())
     :set_member(account, role) =>
       client.put("{path}/members/{account}", json.object().put("role", role.name).finish())
     :remove_member(account) => client.delete("{path}/members/{account}")
@@ -74,6 +76,18 @@ fn send_to_task(client: TestClient, path: Str, action: TaskAction) -> Reply {
     :reopen => client.post("{path}/reopen", "")
     :assign(account) => client.put("{path}/assignees/{account}", "")
     :unassign(account) => client.delete("{path}/assignees/{account}")
+    :offer(board, as_home) => {
+      body = json.object().put("board_id", board).put("as_home", as_home).finish()
+      client.post("{path}/offers", body)
+    }
+  }
+}
+
+fn send_to_offer(client: TestClient, path: Str, answer: Answer) -> Reply {
+  match answer {
+    :accept(column) => client.post("{path}/accept", ending(json.object(), "column_id", column))
+    :decline => client.post("{path}/decline", "")
+    :withdraw => client.post("{path}/withdraw", "")
   }
 }
 
@@ -96,11 +110,25 @@ data TaskSeen is Json {
 
 data ColumnSeen is Json { id: Int, is_finished: Bool, tasks: List<TaskSeen> = [] }
 data MemberSeen is Json { id: Int, role: BoardRole }
-data BoardSeen { id: Int, members: List<MemberSeen>, columns: List<ColumnSeen> }
+
+data BoardSeen {
+  id: Int,
+  members: List<MemberSeen>,
+  columns: List<ColumnSeen>,
+  offers: List<Offer>,
+}
+
 data PersonSeen { id: Int, boards: List<Int>, work: List<TaskSeen> }
 
 // No route would show a task that was left on no board, so `stored_tasks` counts the table's rows.
-pub type Picture { people: List<PersonSeen>, boards: List<BoardSeen>, stored_tasks: Int }
+pub type Picture {
+  people: List<PersonSeen>,
+  boards: List<BoardSeen>,
+  directory: List<Int>,
+  offers: List<Offer>,
+  stored_tasks: Int,
+}
+
 pub Picture is Equal
 
 pub fn Mirror.server_picture(self) -> Picture {
@@ -111,12 +139,23 @@ pub fn Mirror.server_picture(self) -> Picture {
     seen.push(PersonSeen { id, boards, work: items<TaskSeen>(client.get("/me/tasks")) })
   }
 
+  // Asking for every task's offers would be slow, so the table says which tasks have any.
+  offered =
+    test_db.rows("select id, home_board_id from task where id in (select task_id from offer)")
+  offers = offered.flat_map(ids => {
+    items<Offer>(readers[number(ids[1])].get("/tasks/{number(ids[0])}/offers"))
+  })
+
   Picture {
     people: seen,
     boards: readers.keys().sorted().map(board => read_board(readers[board], board)),
+    directory: items<Listed>(@clients[ann].get("/directory")).map(board => board.id),
+    offers: offers.sorted_by(offer => offer.id),
     stored_tasks: test_db.rows("select id from task").size,
   }
 }
+
+fn number(value: Text?) -> Int { value?.to_int() else panic("that column holds ids") }
 
 data Listed is Json { id: Int }
 
@@ -128,13 +167,20 @@ fn read_board(member: TestClient, id: Int) -> BoardSeen {
     column.tasks = items<TaskSeen>(member.get("/boards/{id}/columns/{column.id}/cards"))
   }
 
-  BoardSeen { id, members: items<MemberSeen>(member.get("/boards/{id}/members")), columns }
+  BoardSeen {
+    id,
+    members: items<MemberSeen>(member.get("/boards/{id}/members")),
+    columns,
+    offers: items<Offer>(member.get("/boards/{id}/offers")),
+  }
 }
 
 pub fn picture_of(model: Model) -> Picture {
   Picture {
     people: people.map(id => person_seen(model, id)),
     boards: model.boards().map(id => board_seen(model, id)),
+    directory: model.directory.keys().sorted(),
+    offers: model.offers,
     stored_tasks: model.tasks.size,
   }
 }
@@ -158,6 +204,7 @@ fn board_seen(model: Model, id: Int) -> BoardSeen {
       is_finished: column.is_finished,
       tasks: column.cards.map(task => task_seen(model, task)),
     }),
+    offers: model.waiting_offers().filter(offer => offer.board_id == id),
   }
 }
 
@@ -171,7 +218,7 @@ fn task_seen(model: Model, id: Int) -> TaskSeen {
   TaskSeen {
     id,
     is_finished: task.is_finished,
-    home_board_id: task.boards[0],
+    home_board_id: task.home,
     cards,
     assignee_ids: task.assignees.keys().sorted(),
   }

@@ -1,5 +1,5 @@
 // The service as plain lists, written from SPEC.md, README.md and NOTES.md. It calls none of the
-// real code. People, boards, columns and tasks are all named by their ids.
+// real code. People, boards, columns, tasks and offers are all named by their ids.
 import json { Json }
 
 // ## Requests
@@ -11,10 +11,12 @@ pub type Action =
   | add_board
   | on_board(board: Int, action: BoardAction)
   | on_task(task: Int, action: TaskAction)
+  | on_offer(offer: Int, answer: Answer)
 
 pub type BoardAction =
   | show
   | delete
+  | take_offers(Bool)
   | set_member(person: Int, role: BoardRole)
   | remove_member(person: Int)
   | add_column
@@ -34,6 +36,9 @@ pub type TaskAction =
   | reopen
   | assign(person: Int)
   | unassign(person: Int)
+  | offer(board: Int, as_home: Bool)
+
+pub type Answer = accept(column: Int?) | decline | withdraw
 
 pub data Request { caller: Int, action: Action }
 
@@ -47,17 +52,32 @@ fn refuse_unless(is_allowed: Bool, status: Int) {
 
 pub data Column { id: Int, board: Int, is_finished: Bool, cards: List<Int> = [] }
 
-// `boards` are in the order that the task came to them, so the first is its home.
-pub data Task { is_finished: Bool, boards: List<Int> = [], assignees: Set<Int> = Set() }
+// `boards` are in the order that the task came to them.
+pub data Task { is_finished: Bool, home: Int, boards: List<Int> = [], assignees: Set<Int> = Set() }
+
+pub type OfferState = waiting | accepted | declined | withdrawn | lapsed
+pub OfferState is Json
+
+pub data Offer is Json {
+  id: Int,
+  task_id: Int,
+  board_id: Int,
+  offered_by: Int,
+  as_home: Bool,
+  state: OfferState,
+}
 
 // Each kind of id counts up from 1, as it does in a new database.
 pub data Model {
   columns: List<Column> = [],
   tasks: Map<Int, Task> = Map(),
   roles: Map<(Int, Int), BoardRole> = Map(),  // Each key is a board and a person.
+  directory: Set<Int> = Set(),
+  offers: List<Offer> = [],
   last_board: Int = 0,
   last_column: Int = 0,
   last_task: Int = 0,
+  last_offer: Int = 0,
 }
 
 pub fn Model.boards(self) -> List<Int> {
@@ -78,12 +98,17 @@ pub fn Model.is_assigned(self, person: Int, task: Int) -> Bool {
   @tasks.get(task) is some(found) and found.assignees.has(person)
 }
 
+pub fn Model.waiting_offers(self) -> List<Offer> {
+  @offers.filter(offer => offer.state == :waiting)
+}
+
 // ## Who may do what
 
 // Carries out the request and returns its status. One that's refused changes nothing.
 pub fn Model.answer(edit self, request: Request) -> Int {
   var next = copy self
   status = next.carry_out(request) catch refusal { return refusal.status }
+  next.settle_offers()
   self = next
   status
 }
@@ -111,6 +136,16 @@ fn Model.carry_out(edit self, request: Request) -> Int {
       refuse_unless(@sees(request.caller, task), 404)
       @act_on_task(request.caller, task, action)
     }
+    :on_offer(id, answer) => {
+      at = @offers.find_where(offer => offer.id == id) else fail Refusal { status: 404 }
+      offer = @offers[at]
+      is_member = @belongs(request.caller, offer.board_id)
+      is_viewer = @sees(request.caller, offer.task_id)
+      refuse_unless(is_member or is_viewer, 404)
+      refuse_unless(if answer is :withdraw { is_viewer } else { is_member }, 403)
+      refuse_unless(offer.state == :waiting, 409)
+      @act_on_offer(at, answer)
+    }
   }
 }
 
@@ -118,7 +153,7 @@ fn BoardAction.needs_admin(self, caller: Int) -> Bool {
   match self {
     :show | :add_task(_) | :share(_, _) | :move_card(_, _, _) | :remove_card(_) => false
     :remove_member(person) => person != caller
-    :delete | :set_member(_, _) => true
+    :delete | :take_offers(_) | :set_member(_, _) => true
     :add_column | :move_column(_, _) | :combine(_, _) | :remove_column(_) => true
   }
 }
@@ -129,7 +164,13 @@ fn Model.act_on_board(edit self, caller: Int, board: Int, action: BoardAction) -
     :delete => {
       for column in @columns_of(board) { @remove_column(column) }
       @roles.retain((key, _) => key.0 != board)
+      @directory.retain(other => other != board)
       204
+    }
+    :take_offers(is_on) => {
+      @directory.retain(other => other != board)
+      if is_on { @directory.add(board) }
+      200
     }
     :set_member(person, role) => {
       @roles[(board, person)] = role
@@ -175,9 +216,7 @@ fn Model.act_on_board(edit self, caller: Int, board: Int, action: BoardAction) -
     :share(task, column) => {
       refuse_unless(@sees(caller, task), 404)
       refuse_unless(not @is_on(task, board), 409)
-      target = @chosen_or_first(board, column, @tasks[task].is_finished)
-      refuse_unless(target.is_finished == @tasks[task].is_finished, 409)
-      @add_card(task, target)
+      @share(task, board, column)
       201
     }
     :move_card(task, column, before) => {
@@ -200,15 +239,19 @@ fn Model.act_on_task(edit self, caller: Int, task: Int, action: TaskAction) -> I
   match action {
     :show => 200
     :delete => {
-      refuse_unless(@belongs(caller, @tasks[task].boards[0]), 403)
+      refuse_unless(@belongs(caller, @tasks[task].home), 403)
       for board in copy @tasks[task].boards { @remove_card(task, board) }
       204
     }
     :recall(keep) => {
-      refuse_unless(@belongs(caller, @tasks[task].boards[0]), 403)
+      refuse_unless(@belongs(caller, @tasks[task].home), 403)
       refuse_unless(keep.all(board => @is_on(task, board)), 409)
-      for board in copy @tasks[task].boards[1..] {
-        if not keep.has(board) { @remove_card(task, board) }
+      for board in copy @tasks[task].boards {
+        if board != @tasks[task].home and not keep.has(board) { @remove_card(task, board) }
+      }
+
+      for edit offer in @offers {
+        if offer.task_id == task and offer.state == :waiting { offer.state = :lapsed }
       }
 
       200
@@ -227,7 +270,48 @@ fn Model.act_on_task(edit self, caller: Int, task: Int, action: TaskAction) -> I
       @tasks[task].assignees.retain(other => other != person)
       204
     }
+    :offer(board, as_home) => {
+      refuse_unless(not as_home or @belongs(caller, @tasks[task].home), 403)
+      refuse_unless(@directory.has(board), 404)
+      refuse_unless(not @has_what_is_offered(board, task, as_home), 409)
+      refuse_unless(
+        @waiting_offers().all(other => (other.task_id, other.board_id) != (task, board)),
+        409,
+      )
+      @offers.retain(other => (other.task_id, other.board_id) != (task, board))
+      @last_offer += 1
+      @offers.push(Offer {
+        id: @last_offer,
+        task_id: task,
+        board_id: board,
+        offered_by: caller,
+        as_home,
+        state: :waiting,
+      })
+
+      201
+    }
   }
+}
+
+fn Model.act_on_offer(edit self, at: Int, answer: Answer) -> Int {
+  match answer {
+    :accept(column) => {
+      Offer { task_id, board_id, as_home, .. } = @offers[at]
+      if not (as_home and @is_on(task_id, board_id)) { @share(task_id, board_id, column) }
+      if as_home { @tasks[task_id].home = board_id }
+      @offers[at].state = :accepted
+      200
+    }
+    :decline | :withdraw => {
+      @offers[at].state = if answer is :decline { :declined } else { :withdrawn }
+      204
+    }
+  }
+}
+
+fn Model.has_what_is_offered(self, board: Int, task: Int, as_home: Bool) -> Bool {
+  if as_home { @tasks[task].home == board } else { @is_on(task, board) }
 }
 
 fn Model.has_admin(self, board: Int) -> Bool {
@@ -266,8 +350,15 @@ fn Model.add_column(edit self, board: Int, is_finished: Bool) {
 }
 
 fn Model.add_card(edit self, task: Int, column: Column) {
-  @tasks.get_or_insert(task, Task { is_finished: column.is_finished }).boards.push(column.board)
+  new = Task { is_finished: column.is_finished, home: column.board }
+  @tasks.get_or_insert(task, new).boards.push(column.board)
   @columns[@index_of(column.id)].cards.push(task)
+}
+
+fn Model.share(edit self, task: Int, board: Int, column: Int?) {
+  target = @chosen_or_first(board, column, @tasks[task].is_finished)
+  refuse_unless(target.is_finished == @tasks[task].is_finished, 409)
+  @add_card(task, target)
 }
 
 fn Model.lift_card(edit self, task: Int, board: Int) {
@@ -316,6 +407,10 @@ fn Model.combine(edit self, source: Column, target: Column) {
 fn Model.remove_card(edit self, task: Int, board: Int) {
   @lift_card(task, board)
   @tasks[task].boards.retain(other => other != board)
+  if @tasks[task].home == board and @tasks[task].boards.first() is some(oldest) {
+    @tasks[task].home = oldest
+  }
+
   @tasks.retain((_, kept) => not kept.boards.is_empty())
   @drop_assignees_without_access()
 }
@@ -329,5 +424,18 @@ fn Model.drop_assignees_without_access(edit self) {
   for task in @tasks.keys() {
     kept = @tasks[task].assignees.keys().filter(person => @sees(person, task))
     @tasks[task].assignees = Set.of(kept)
+  }
+}
+
+// This looks at every offer after every request, whatever that was.
+fn Model.settle_offers(edit self) {
+  @offers = @offers.filter(offer => @tasks.has(offer.task_id) and @boards().has(offer.board_id))
+  for at, offer in copy @offers {
+    Offer { task_id, board_id, offered_by, as_home, state, .. } = offer
+    may_offer =
+      @sees(offered_by, task_id) and (not as_home or @belongs(offered_by, @tasks[task_id].home))
+    if state == :waiting and (not may_offer or @has_what_is_offered(board_id, task_id, as_home)) {
+      @offers[at].state = :lapsed
+    }
   }
 }
