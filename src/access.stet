@@ -517,23 +517,22 @@ pub fn SeenTasks.waiting_offers(self) -> sql.Writable<Offers, sql.Everyone> {
   @offers().where("state = 'waiting'")
 }
 
-// The waiting offers whose board has what was offered, or whose maker could no longer make them.
-// As in `assignees_without_access`, each subquery is a lookup.
+// The waiting offers that should lapse. `holders` are the boards that have what's offered: the
+// task's home, or else all of its boards. The maker has to belong to one, and the offered board
+// mustn't be one.
+//
+// They're an array so that Postgres looks the maker up on just those. As a join, it could go
+// through all of the maker's boards for each offer. `offset 0` has it build the array only once.
 pub fn SeenTasks.stale_offers(self) -> sql.Writable<Offers, sql.Everyone> {
   @waiting_offers().where("""
-    case when as_home then exists (
-      select 1 from {@tasks()} where task.id = offer.task_id and (
-        task.home_board_id = offer.board_id or not exists (
-          select 1 from {Memberships.rows()}
-          where membership.board_id = task.home_board_id
-            and membership.account_id = offer.offered_by)))
-    else exists (
-      select 1 from {@cards()} where card.task_id = offer.task_id and card.board_id = offer.board_id
-    ) or not exists (
-      select 1 from {@cards()} where card.task_id = offer.task_id and exists (
+    exists (
+      select 1 from (select case when offer.as_home
+        then array(select task.home_board_id from {Tasks.rows()} where task.id = offer.task_id)
+        else array(select card.board_id from {Cards.rows()} where card.task_id = offer.task_id)
+        end as ids offset 0) holders
+      where offer.board_id = any(holders.ids) or not exists (
         select 1 from {Memberships.rows()}
-        where membership.board_id = card.board_id and membership.account_id = offer.offered_by))
-    end
+        where membership.account_id = offer.offered_by and membership.board_id = any(holders.ids)))
     """)
 }
 

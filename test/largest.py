@@ -36,6 +36,16 @@ insert into card (task_id, board_id, column_id, is_finished, position)
 insert into assignee select t, n from generate_series(1, {SHARED}) t, generate_series(2, 21) n;
 """
 
+# Each of the first 1,000 tasks, and any other that's shared, has 20 offers waiting, and every other
+# one is of the home. Persons 3 and 4 made ten each. They fill boards 101 to 120, and so on.
+OFFERED = max(SHARED, 1000)
+FILL_OFFERS = f"""
+update board set takes_offers = true;
+insert into offer (task_id, board_id, offered_by, as_home, title, description)
+  select id, 101 + (id - 1) / 1000 * 20 + n, 3 + n / 10, n % 2 = 1, title, description
+  from task, generate_series(0, 19) n where id <= {OFFERED} order by id, n;
+"""
+
 
 def count(rows):
     return int(sql(f"select count(*) from {rows}"))
@@ -80,12 +90,28 @@ def recall_from_every_board(task):
     assert [card["board_id"] for card in alone["cards"]] == [21] and alone["assignee_ids"] == []
 
 
+def offer_to_full_boards(task):
+    """Offers a task of board 21 to boards that are at their quotas, and hands over its home."""
+    path = f"/tasks/{task}/offers"
+    expect_quota("offers_per_board", "POST", path, {"board_id": 101})
+    expect(204, "POST", "/offers/1/decline")
+    expect(204, "POST", f"/offers/{expect(201, 'POST', path, {'board_id': 101})['id']}/withdraw")
+
+    to_full = expect(201, "POST", path, {"board_id": 1})
+    expect_quota("cards_per_board", "POST", f"/offers/{to_full['id']}/accept", {})
+    for board in (22, 21):
+        home = expect(201, "POST", path, {"board_id": board, "as_home": True})
+        assert expect(200, "POST", f"/offers/{home['id']}/accept", {})["home_board_id"] == board
+    expect(204, "DELETE", f"/boards/22/cards/{task}")
+
+
 with running():
     _, token = add_person("ann")
     started = time.monotonic()
     sql(FILL)
     fill_time = time.monotonic() - started
     print(f"{fill_time:6.2f} s  to store the rows", flush=True)
+    sql(FILL_OFFERS)
 
     expect_quota("boards_per_creator", "POST", "/boards", {"name": "more"})
     expect_quota("members_per_board", "PUT", "/boards/1/members/1002", {"role": "member"})
@@ -93,14 +119,19 @@ with running():
     expect_quota("cards_per_board", "POST", "/boards/1/tasks", {"title": "more"})
     expect_quota("boards_per_task", "POST", "/boards/21/cards", {"task_id": 1})
     expect_quota("assignees_per_task", "PUT", "/tasks/1/assignees/22")
+    expect_quota("offers_per_task", "POST", "/tasks/1/offers", {"board_id": 21})
+    expect_quota("boards_per_task", "POST", "/offers/2/accept", {})
     expect(200, "PUT", "/boards/1/members/1001", {"role": "admin"})
     expect(200, "PUT", "/tasks/1/assignees/21")
     longest = expect(201, "POST", "/boards/21/tasks", {"title": "🌍" * 200, "description": "🌍" * 5000})
+    offer_to_full_boards(longest["id"])
     recall_from_every_board(longest["id"])
     expect(204, "DELETE", f"/tasks/{longest['id']}")
 
     assert len(listed_ids("/boards")) == len(listed_ids("/boards/1/members")) == 1000
     assert listed_ids("/me/tasks") == list(range(1, SHARED + 1))
+    assert len(listed_ids("/directory")) == len(listed_ids("/boards/102/offers")) == 1000
+    assert listed_ids("/tasks/1/offers") == list(range(1, 21))
 
     expect(204, "DELETE", "/boards/3/columns/3001")
     expect(200, "POST", "/tasks/10000/finish")
@@ -113,7 +144,11 @@ with running():
 
     expect(204, "DELETE", "/boards/1/members/3")
     assert count("assignee") == 19 * SHARED
+    assert count("offer where state = 'waiting'") == 10 * OFFERED
     expect(204, "DELETE", "/boards/1/cards/1")
     expect(204, "DELETE", "/boards/1")
     expect(204, "DELETE", "/boards/2")
     assert count("task") == count("task where home_board_id = 4") == count("assignee") == SHARED
+    assert count("offer where state = 'lapsed'") == 20 * SHARED - 1
+    expect(204, "DELETE", "/boards/101")
+    assert count("offer") == 20 * SHARED - min(SHARED, 1000)
