@@ -1,9 +1,11 @@
 // Injects faults into the changes that would lose work if they were half done or done twice.
 import server/scenarios { Reply }
 import ./helpers { with_server }
-import ./mirror { Mirror, ann, di, picture_of, send }
+import ./mirror { Mirror, ann, bo, cy, di, picture_of, send }
 import ./model { Request }
-import ./regions { asia, europe, local, on_task, on_three, on_two }
+import ./regions {
+  africa, asia, card_for_africa, europe, home_for_asia, local, on_offer, on_task, on_three, on_two,
+}
 
 with scenarios
 
@@ -61,6 +63,12 @@ test "whatever fails, a task is recalled wholly or not at all" {
   expect_all_or_nothing(on_task(on_three, ann, :recall([])), status: 200)
 }
 
+test "whatever fails, an offer is accepted wholly or not at all" {
+  set_time_limit(10m)
+  (offer, caller) = each((card_for_africa, cy), (home_for_asia, bo))
+  expect_all_or_nothing(on_offer(offer, caller, :accept(none)), status: 200)
+}
+
 test "someone who retries a change that took away their own access is told that it was made" {
   change = each(
     europe.ask(ann, :delete),
@@ -109,4 +117,26 @@ test "a late retry doesn't recall a task that has since been shared again" {
   set_time_limit(10m)
   sharing = asia.ask(di, :share(on_two, none))
   expect_made_once(on_task(on_two, ann, :recall([])), [sharing], status: 200)
+}
+
+test "a late retry doesn't accept a task that has since been recalled" {
+  set_time_limit(10m)
+  recall = on_task(on_two, ann, :recall([]))
+  expect_made_once(on_offer(card_for_africa, cy, :accept(none)), [recall], status: 200)
+}
+
+test "a late retry doesn't make an offer again after a recall" {
+  set_time_limit(10m)
+  offering = on_task(local, di, :offer(africa.id, as_home: false))
+  with_server(() => {
+    var mirror = regions.set_up()
+    _ = simulate(only: [:lost_reply], () => send_with_key(mirror, offering))
+    made = send_with_key(mirror, offering)
+    mirror.model.last_offer = made.int_at("id") - 1  // A try that's rolled back uses up an id.
+    expect made.status() == mirror.model.answer(offering)
+    mirror.step(on_task(local, ann, :recall([])))
+
+    expect send_with_key(mirror, offering).body == made.body
+    expect mirror.server_picture() == picture_of(mirror.model)
+  })
 }

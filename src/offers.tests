@@ -1,5 +1,8 @@
-import server/scenarios
-import ./helpers { answer, field, id_of, new_board, offer, texts, with_server }
+import server/scenarios { Reply, TestClient }
+import server/two_worlds
+import ./helpers {
+  TestBoard, answer, assign, field, id_of, new_board, offer, person, texts, with_server,
+}
 import ./teams { Teams, expect_conflict, set_up, waiting_at }
 
 with scenarios
@@ -117,5 +120,53 @@ test "an offer doesn't keep its task, and is deleted with that or with the offer
     removed = each(teams.path(), europe.column_path(europe.to_do), europe.path)
     expect ann.delete(removed).status() == 204
     expect waiting_at(asia).is_empty() and asia.picture() == "[X] [] []"
+  })
+}
+
+// ## What each side can tell
+// These play a scene in two worlds, and fail if anything that the outsider is sent differs.
+
+test "an offered board can't tell what has become of the task, until it tries to accept" {
+  set_time_limit(10m)
+  two_worlds.run(with_server, except: ["POST /offers/:offer/accept"], worlds => {
+    teams = set_up()
+    Teams { ann, bo, cy, europe, asia, task, .. } = teams
+    spare = new_board(ann, "Spare")
+    _ = teams.offer(bo, asia)
+    _ = worlds.secretly(owner: ann, outsiders: [cy], () => {
+      spare.share(task, spare.to_do)
+      assign(task, [bo])
+      expect europe.move(task, europe.done).status() == 200
+      ann.patch(teams.path(), `{"title":"Print","description":"By Friday"}`)
+    })
+  })
+}
+
+// Adds a task and renames a column on one board, and has a new member of Asia decline the offer.
+// The second world does that to another board, which keeps the ids the same in both.
+fn furnish_and_decline(board: TestBoard, declining: TestClient, teams: Teams, id: Int) -> Reply {
+  teams.asia.admit(declining)
+  _ = board.add("Secret", board.doing)
+  expect board.admin.patch(board.column_path(board.to_do), `{"name":"Secret"}`).status() == 200
+  answer(declining, id, "decline")
+}
+
+test "a task's viewer can't tell an offered board's columns, members or tasks, or who answered" {
+  set_time_limit(10m)
+  two_worlds.run(with_server, worlds => {
+    teams = set_up()
+    Teams { ann, bo, cy, di, europe, asia, africa, .. } = teams
+    ed = person("ed")
+    id = teams.offer(bo, asia)
+    expect offer(ann, europe.add("Print", europe.to_do), asia.id, as_home: true).status() == 201
+    _ = worlds.secretly_either(
+      owner: cy,
+      outsiders: [bo],
+      () => furnish_and_decline(asia, di, teams, id),
+      () => furnish_and_decline(africa, ed, teams, id),
+    )
+
+    expect teams.states(bo) == ["declined"]
+    expect_conflict(bo.put("{teams.path()}/assignees/{id_of(di)}", ""), "no_access")
   })
 }

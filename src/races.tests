@@ -5,7 +5,10 @@ import server/scenarios
 import ./helpers { with_server }
 import ./mirror { Picture, ann, bo, cy, di, picture_of, send }
 import ./model { Model, Request }
-import ./regions { africa, asia, europe, local, on_task, on_three, on_two }
+import ./regions {
+  africa, asia, card_for_africa, europe, home_for_africa, home_for_asia, local, on_offer, on_task,
+  on_three, on_two,
+}
 
 with scenarios
 
@@ -98,4 +101,36 @@ test "a task is recalled as its home, a kept board or the caller's place goes" {
     africa.ask(cy, :delete),
   )
   expect_to_take_turns(on_task(on_three, di, :recall([africa.id])), other)
+}
+
+test "an offer is accepted as someone else answers it, or lapses it" {
+  set_time_limit(10m)
+  other = each(
+    on_offer(card_for_africa, di, :accept(africa.doing)),
+    on_offer(card_for_africa, bo, :withdraw),
+    on_task(on_two, ann, :recall([])),
+    europe.ask(ann, :remove_card(on_two)),
+    africa.ask(di, :share(on_two, none)),
+  )
+  expect_to_take_turns(on_offer(card_for_africa, cy, :accept(none)), other)
+}
+
+test "a task's home is accepted as another board accepts it, or the old home acts" {
+  set_time_limit(10m)
+  other = each(
+    on_offer(home_for_asia, bo, :accept(none)),
+    on_task(on_three, ann, :recall([])),
+    europe.ask(ann, :remove_member(di)),
+  )
+  expect_to_take_turns(on_offer(home_for_africa, cy, :accept(none)), other)
+}
+
+test "a task is offered as someone else offers it, recalls it or removes the maker" {
+  set_time_limit(10m)
+  other = each(
+    on_task(local, ann, :offer(asia.id, as_home: true)),
+    on_task(local, ann, :recall([])),
+    europe.ask(ann, :remove_member(di)),
+  )
+  expect_to_take_turns(on_task(local, di, :offer(asia.id, as_home: false)), other)
 }

@@ -1,6 +1,6 @@
 // Three boards that share tasks, each run by a different person. The races and faults start here.
 import ./mirror { Mirror, ann, bo, cy, di }
-import ./model { BoardAction, Request, TaskAction }
+import ./model { Answer, BoardAction, Request, TaskAction }
 
 pub data Region { id: Int, to_do: Int, doing: Int, done: Int }
 
@@ -14,6 +14,11 @@ pub const on_two = 2    // It's in Asia too.
 pub const on_three = 3  // It came to Asia, and then to Africa.
 pub const waiting = 4
 
+// The offers, which are all waiting.
+pub const card_for_africa = 1  // Ann offered `on_two`.
+pub const home_for_asia = 2    // Ann offered `on_three`.
+pub const home_for_africa = 3  // Di offered `on_three`.
+
 pub fn Region.ask(self, caller: Int, action: BoardAction) -> Request {
   Request { caller, action: :on_board(@id, action) }
 }
@@ -22,12 +27,17 @@ pub fn on_task(task: Int, caller: Int, action: TaskAction) -> Request {
   Request { caller, action: :on_task(task, action) }
 }
 
+pub fn on_offer(offer: Int, caller: Int, answer: Answer) -> Request {
+  Request { caller, action: :on_offer(offer, answer) }
+}
+
 // Di is a member of every board, and the others belong only to their own.
 pub fn set_up() -> Mirror {
   var mirror = Mirror()
   for (region, admin) in [(europe, ann), (asia, bo), (africa, cy)] {
     mirror.step(Request { caller: admin, action: :add_board })
     mirror.step(region.ask(admin, :set_member(di, :member)))
+    mirror.step(region.ask(admin, :take_offers(true)))
   }
 
   for column in [europe.doing, europe.doing, europe.doing, europe.to_do] {
@@ -41,5 +51,8 @@ pub fn set_up() -> Mirror {
     mirror.step(on_task(task, di, :assign(assignee)))
   }
 
+  mirror.step(on_task(on_two, ann, :offer(africa.id, as_home: false)))
+  mirror.step(on_task(on_three, ann, :offer(asia.id, as_home: true)))
+  mirror.step(on_task(on_three, di, :offer(africa.id, as_home: true)))
   mirror
 }
