@@ -587,6 +587,12 @@ pub Recipient is verbs.Caller<Credential> {
   checks = ["member of the offered board"]
 
   fn admit(take by: SignedIn<Credential>, given: OfOffer, edit tx: Tx) -> Recipient {
+    claim if succeeds {
+      role_on(_, by.id.account_id, result.offer.board_id) returned some(_)
+        and result.member.board_id == result.offer.board_id
+        and result.member.account_id == by.id.account_id
+    }
+
     take_turn(edit tx, by.id)
     account_id = by.id.account_id
     (offer, sides) = find_offer(edit tx, account_id, given.offer)
@@ -599,6 +605,10 @@ pub fn Recipient.is_offered_home(self) -> Bool { @offer.as_home }
 
 // A recipient's only way to the task. They have to give it a card on their board, if it has none.
 pub fn Recipient.accept(self, edit tx: Tx) -> Viewer {
+  claim if succeeds {
+    Terms.end(@offer, _, OfferState.accepted) returned _ and result.task_id == @offer.task_id
+  }
+
   @offer.end(edit tx, :accepted)
   Viewer { account_id: @member.account_id, task_id: @offer.task_id }
 }
@@ -612,6 +622,12 @@ pub Sender is verbs.Caller<Credential> {
   checks = ["member of one of the task's boards"]
 
   fn admit(take by: SignedIn<Credential>, given: OfOffer, edit tx: Tx) -> Sender {
+    claim if succeeds {
+      any sees_all(_, account, ids) returned true {
+        account == by.id.account_id and ids == [result.offer.task_id]
+      }
+    }
+
     take_turn(edit tx, by.id)
     (offer, sides) = find_offer(edit tx, by.id.account_id, given.offer)
     if not sides.is_viewer { fail error.forbidden("Only the task's viewers may do that.") }

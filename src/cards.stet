@@ -41,6 +41,10 @@ fn share_task(member: Member, edit tx: Tx, sharing: Sharing) -> Created<TaskView
 
 // Puts the viewer's task on the member's board, in the chosen column or else the first that suits.
 pub fn share(edit tx: Tx, member: Member, viewer: Viewer, chosen: Id<Columns>?) {
+  // It only succeeds once the card is added, and offers are looked at after that.
+  claim before lapsing.lapse_stale_offers(_, _) { append(_, member, viewer, _) returned _ }
+  claim if succeeds { lapsing.lapse_stale_offers(_, viewer.task()) returned _ }
+
   task = task_view.one(edit tx, viewer)
   if task.is_on(member.board_id) {
     fail error.conflict("The task is already on this board.", code: "already_on_board")

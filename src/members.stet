@@ -7,7 +7,7 @@ import server/http
 import server/row
 import server/row_ids { Id }
 import server/verbs { Verbs }
-import ./access { Accounts, Admin, BoardRole, Credential, Member, Person, Tasks }
+import ./access { Accounts, Admin, BoardRole, Credential, Member, Person, SeenTasks, Tasks }
 import ./assignees
 import ./lapsing
 import ./sizes { Paging, Quota }
@@ -46,13 +46,24 @@ fn set_member(admin: Admin, edit tx: Tx, account: Id<Accounts>, grant: Grant) ->
 }
 
 fn remove_member(member: Member, edit tx: Tx, account: Id<Accounts>) {
+  // The offers that were found are looked at once the member has gone.
+  claim before lapsing.lapse_stale_offers(_, _) { db.Tx.must_change(_, _) returned _ }
+  claim if succeeds {
+    last tasks_offered_by(_, member, account) returned batches
+      and every seen in batches { lapsing.lapse_stale_offers(_, seen) returned _ }
+  }
+
   // This comes first, since a member who is leaving won't see these tasks afterward.
   ids = tx.all<Id<Tasks>>("select task_id from {member.cards_assigned_to(account)}")
   assigned = member.see_in_batches(edit tx, ids)
-  offered_ids = tx.all<Id<Tasks>>("select task_id from {member.cards_offered_by(account)}")
-  offered = member.see_in_batches(edit tx, offered_ids)
+  offered = tasks_offered_by(edit tx, member, account)
 
   tx.must_change(member.end_membership(account))
   for seen in assigned { assignees.drop_those_without_access(edit tx, seen) }
   for seen in offered { lapsing.lapse_stale_offers(edit tx, seen) }
+}
+
+fn tasks_offered_by(edit tx: Tx, member: Member, account: Id<Accounts>) -> List<SeenTasks> {
+  ids = tx.all<Id<Tasks>>("select task_id from {member.cards_offered_by(account)}")
+  member.see_in_batches(edit tx, ids)
 }

@@ -32,6 +32,8 @@ data Offer is Json, Row {
 data NewOffer is Json { board_id: Id<Boards>, as_home: Bool = false }
 
 fn make_offer(viewer: Viewer, edit tx: Tx, new: NewOffer) -> Created<Offer> {
+  claim if succeeds and new.as_home { Viewer.belongs_to_home(viewer, _) returned true }
+
   if new.as_home and not viewer.belongs_to_home(edit tx) {
     fail error.forbidden("Only the members of a task's home board may offer it as a home.")
   }

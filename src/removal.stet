@@ -78,6 +78,9 @@ fn recall_task(caller: HomeMember, edit tx: Tx, recall: Recall) -> TaskView {
 
   claim if succeeds { assignees.drop_those_without_access returned _ }
 
+  // Its offers lapse, whatever is kept.
+  claim if succeeds { lapsing.lapse_all_offers(_, caller.viewer.task()) returned _ }
+
   seen = caller.viewer.task()
   leaving = whereabouts(edit tx, seen)[0].recalled_from(recall.keep)
     else fail error.conflict("The task isn't on one of the boards to keep.", code: "not_on_board")
@@ -114,6 +117,10 @@ fn take_batch_off_board(edit tx: Tx, member: Member, seen: SeenTasks) {
       and discard returned _
       and rehome(_, _, homes.plan(found, member.board_id).rehomed) returned _
   }
+
+  // Offers are looked at once the tasks have their new homes.
+  claim before lapsing.lapse_stale_offers(_, _) { rehome returned _ }
+  claim if succeeds { lapsing.lapse_stale_offers(_, seen) returned _ }
 
   plan = homes.plan(whereabouts(edit tx, seen), leaving: member.board_id)
 
