@@ -298,3 +298,24 @@ test "the random requests lapse offers in each way" {
     expect actions.any(action => action is :on_offer(_, :accept(_))) == as_home
   }
 }
+
+// This goes by what happened after each offer was made, and not by its state.
+test "no offer is accepted twice, after a recall, or once its maker has lost the task" {
+  var model = Model {}, spent = Set<Int>()
+  for request in random_requests(each(seeds_with_offers)) {
+    is_made = model.answer(request) < 300
+    if is_made and request.action is :on_offer(id, :accept(_)) {
+      expect not spent.has(id)
+      spent.add(id)
+    }
+
+    for offer in model.offers {
+      home = model.tasks[offer.task_id].home
+      is_recalled =
+        is_made and request.action is :on_task(task, :recall(_)) and task == offer.task_id
+      has_lost_it = not model.sees(offer.offered_by, offer.task_id)
+        or (offer.as_home and not model.belongs(offer.offered_by, home))
+      if is_recalled or has_lost_it { spent.add(offer.id) }
+    }
+  }
+}

@@ -139,6 +139,8 @@ test "an offered board can't tell what has become of the task, until it tries to
       expect europe.move(task, europe.done).status() == 200
       ann.patch(teams.path(), `{"title":"Print","description":"By Friday"}`)
     })
+
+    expect cy.delete("{asia.path}/cards/{task}").status() == 404
   })
 }
 
