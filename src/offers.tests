@@ -158,7 +158,8 @@ test "a task's viewer can't tell an offered board's columns, members or tasks, o
   two_worlds.run(with_server, worlds => {
     teams = set_up()
     Teams { ann, bo, cy, di, europe, asia, africa, .. } = teams
-    ed = person("ed")
+    (ed, own) = (person("ed"), new_board(bo, "Own"))
+    own.share(teams.task, own.to_do)
     id = teams.offer(bo, asia)
     expect offer(ann, europe.add("Print", europe.to_do), asia.id, as_home: true).status() == 201
     _ = worlds.secretly_either(
@@ -170,5 +171,6 @@ test "a task's viewer can't tell an offered board's columns, members or tasks, o
 
     expect teams.states(bo) == ["declined"]
     expect_conflict(bo.put("{teams.path()}/assignees/{id_of(di)}", ""), "no_access")
+    expect bo.delete("{asia.path}/cards/{teams.other}").status() == 404
   })
 }
