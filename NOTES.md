@@ -2,6 +2,7 @@
 
 ## Open questions
 - Should a refused accept say less? It has sharing's refusals, as the ticket asks. So `wrong_column` tells the offered board whether the task is finished, and `quota` may tell it that the task is on 20 boards. Rule 14 is read as allowing those, since an accept that worked would show them more.
+- Should assigning hide who is on a board that accepted a task? Once it has a card, the task's viewers can tell whether someone is on one of its boards by assigning them, as after sharing. Rule 14 is read as being about the offer, and not the card.
 
 ## Rules that must always hold
 1. A task is never on a board twice.

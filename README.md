@@ -1,10 +1,10 @@
 # Tasks on Several Boards
 
-An HTTP service on Postgres, where one task can be on several teams' boards. Each board has its own columns, order and members. Finishing a task on one board finishes it on all of them, and removing a column or a board discards only the tasks that are on no other.
+An HTTP service on Postgres, where one task can be on several teams' boards. Each board has its own columns, order and members. Finishing a task on one board finishes it on all of them, and removing a column or a board discards only the tasks that are on no other. One team can also offer a task to another, which takes it or leaves it.
 
 ## Running it
 
-It needs Postgres 14 or later, and creates its tables when it starts. Any number of copies can share the database. Before upgrading a database that lacks the migration `assignee_with_access_stays`, stop the older copies, which can't unassign anyone once it has run.
+It needs Postgres 14 or later, and creates its tables when it starts. Any number of copies can share the database. Before upgrading a database that lacks the migration `create_offer`, stop the older copies. They don't lapse offers, so one could outlast a recall, and they won't start again once it has run.
 
     stet build
     export ADMIN_TOKEN=$(openssl rand -hex 16)
@@ -41,7 +41,7 @@ The last reply is:
 
 ## Routes
 
-A *card* is a task's place on one board. A task's *viewers* are the members of all of its boards. Removing someone from a board leaves them any task that they shared with another board of theirs, so recall it to end that. `?` marks a field that may be left out.
+A *card* is a task's place on one board. A task's *viewers* are the members of all of its boards. Removing someone from a board leaves them any task that they shared with another board of theirs, so recall it to end that. An offer's *recipients* are the members of the board that it's made to. `?` marks a field that may be left out.
 
 | Route | Body | Who | What it does |
 |-|-|-|-|
@@ -50,9 +50,10 @@ A *card* is a task's place on one board. A task's *viewers* are the members of a
 | `GET /me`, `GET /accounts` | | Signed in | Shows you, or lists everyone |
 | `GET /me/tasks` | | Signed in | Lists your work, oldest first. `?is_finished=` filters it |
 | `GET /boards` | | Signed in | Lists your boards |
+| `GET /directory` | | Signed in | Lists the `id` and `name` of every board that takes offers |
 | `POST /boards` | `name` | Signed in | Makes a board with To do, Doing and Done, and you as its admin |
 | `GET /boards/:board` | | Member | Shows it, with its columns in order |
-| `PATCH /boards/:board` | `name` | Admin | Renames it |
+| `PATCH /boards/:board` | `name?`, `takes_offers?` | Admin | Renames it, or says whether it takes offers, which makes its name public |
 | `DELETE /boards/:board` | | Admin | Deletes it, and the tasks that are on no other board |
 | `GET /boards/:board/members` | | Member | Lists its members |
 | `PUT /boards/:board/members/:account` | `role` | Admin | Makes someone a `member` or an `admin` |
@@ -71,13 +72,21 @@ A *card* is a task's place on one board. A task's *viewers* are the members of a
 | `PATCH /tasks/:task` | `title?`, `description?` | Viewer | Rewords it |
 | `POST /tasks/:task/finish`, `/reopen` | | Viewer | Finishes or reopens it on every board |
 | `PUT`, `DELETE /tasks/:task/assignees/:account` | | Viewer | Assigns or unassigns one of its viewers |
-| `POST /tasks/:task/recall` | `keep` | Member of its home | Takes it off every board but its home and those whose ids are in `keep`, and drops the assignees who no longer see it |
+| `POST /tasks/:task/recall` | `keep` | Member of its home | Takes it off every board but its home and those whose ids are in `keep`, drops the assignees who no longer see it, and lapses its offers |
 | `DELETE /tasks/:task` | | Member of its home | Deletes it from every board |
+| `POST /tasks/:task/offers` | `board_id`, `as_home?` | Viewer, and with `as_home`, member of its home | Offers a board in the directory a card, or the task's home |
+| `GET /tasks/:task/offers` | | Viewer | Lists all of its offers, oldest first |
+| `GET /boards/:board/offers` | | Member | Lists the offers that wait for it, oldest first |
+| `POST /offers/:offer/accept` | `column_id?` | Recipient | Shares the task with their board, and with `as_home` makes that its home. It replies with the task |
+| `POST /offers/:offer/decline` | | Recipient | Turns it down |
+| `POST /offers/:offer/withdraw` | | Viewer | Takes it back |
 | `GET /healthz` | | Anyone | Says whether the server is ready |
+
+An offer shows its `id`, `task_id`, `board_id`, `offered_by`, `as_home` and `state`, and the task's `title` and `description` as they were when it was made. It's `waiting` until it's `accepted`, `declined`, `withdrawn` or `lapsed`. It lapses if its maker loses the task, or with `as_home` its home, if the board gets what was offered some other way, or if the task is recalled. **Offering a home gives away the right to recall or delete the task,** and the new home may recall it from the old one.
 
 A list has up to 200 `items`, or fewer with `?limit=`. If there are more, pass its `next` as `?after=`. A refusal has an `error`, and often a `code`. What you may not see gets 404. A change that's sent again within a day, with the same `idempotency-key` header, is only made once. Issuing a token is the exception. NOTES.md has the quotas and the finer rules.
 
-Changes run one at a time, across all boards. That allowed about 400 a second on four cores with a local database. The heaviest changes, which finish or remove 10,000 tasks that are each on 20 boards, took 4 to 15 s, or nearly 30 s if that dropped 180,000 assignees. Other changes wait for those, and so do reads once the waiting changes hold every connection. After restoring a database, run `analyze`, or such changes can take minutes.
+Changes run one at a time, across all boards. That allowed about 400 a second on four cores with a local database. The heaviest changes, which finish or remove 10,000 tasks that are each on 20 boards, took 4 to 15 s, or nearly 30 s if that dropped 180,000 assignees. Removing a member took 15 s when that lapsed 100,000 offers. Other changes wait for those, and so do reads once the waiting changes hold every connection. After restoring a database, run `analyze`, or such changes can take minutes.
 
 ## What's proved, checked and tested
 
@@ -89,8 +98,11 @@ Changes run one at a time, across all boards. That allowed about 400 a second on
 - A recall picks exactly those of the task's boards, as they were listed, that are neither its home nor kept. It picks none, and fails, if a kept board isn't among them. It only succeeds once it has asked to remove those cards, and then to drop the assignees without access.
 - No change writes to an account, or reaches a board or anything on one, before it has the one lock that they all share and has then checked its token again. That covers each statement that gets its table from `rows()` or `for_staff` in src/access.stet, as all of them do.
 - A caller is only let in as a board's admin, or allowed to remove someone else from it, if that's the role that was found for them. A request to delete or recall a task only succeeds if they were found to belong to its home.
+- A caller is only let in to accept or decline an offer if they were found on the offered board, and to withdraw one if they were found to see the task. A home is only offered by someone who was found to belong to it.
+- An accept only asks to add a card or move a home once it has marked the offer accepted, and only for that task and the offered board. It asks to move the home if that was offered, and only then.
+- A recall only succeeds once it has asked to lapse all of the task's waiting offers. Sharing, accepting a home, taking tasks off a board and removing a member each ask to lapse the stale offers of the tasks that they found, after making their change.
 
-These proofs stop at the SQL. The statements that find cards, tasks and roles, that list a task's boards oldest first, that write the positions and the plans, and that remove a recall's cards and assignees are only tested. So are the check of a token, the splitting of a board's tasks into batches, and the library's lock.
+These proofs stop at the SQL. The statements that find cards, tasks, roles and offers, that list a task's boards oldest first, that write the positions and the plans, that remove a recall's cards and assignees, and that end an offer, move a home or pick the offers to lapse are only tested. So are the check of a token, the splitting of a board's tasks into batches, and the library's lock.
 
 **Checked by the database, which refuses a change that would break one:**
 - A task is on a board at most once, and its home is a board that it's on.
@@ -100,15 +112,17 @@ These proofs stop at the SQL. The statements that find cards, tasks and roles, t
 - Every assignee belongs to one of the task's boards. One who still does is never dropped, unless the change flags them as unassigned, which only that route does.
 - Every board has an admin, one finished column and an open one.
 - Account 1 has no stored token.
+- A task has at most one offer to each board, and an offer that has ended never changes.
 
-**Only tested:** who may see and change what, apart from the above; where new, finished and reopened cards land; each person's list; the quotas; and that a change is made wholly and once.
+**Only tested:** who may see and change what, apart from the above; where new, finished and reopened cards land; which offers are stale; what an offer shows; each person's list; the quotas; and that a change is made wholly and once.
 
 | Test | What it tries |
 |-|-|
-| src/main.tests | Four people with different boards and roles send 1,500 random requests. After each, its status and every board and list have to match a plain model. Names and titles aren't compared |
+| src/main.tests | Four people with different boards and roles send 2,500 random requests. After each, its status and every board and list have to match a plain model. Names and titles aren't compared |
 | src/races.tests | Two people change the same tasks at once, and it has to end as the model does in one order or the other |
-| src/faults.tests | Crashes and lost messages while deleting a board or a task, recalling a task, removing a column or a member, and combining columns. It samples the possible faults |
+| src/faults.tests | Crashes and lost messages while deleting a board or a task, recalling a task, accepting an offer, removing a column or a member, and combining columns. It samples the possible faults |
 | src/task_view.tests | A task's viewer is sent the same bytes whatever its other boards and their columns are called, and whatever else is on them. NOTES.md says what they do learn. Timing isn't compared |
+| src/offers.tests | An offered board is sent the same bytes whatever has since been done to the task, unless it tries to accept or the offer ends. Before it's accepted, the task's viewers are too, whatever that board's columns, members and tasks, and whoever declined |
 | src/access.tests | Each route, as someone from another team |
 | src/accounts.tests | A token is replaced while each kind of caller is sending a change. An upgrade ends account 1's token, and no other |
 | test/ and slow/ | The built program, as two copies, at full quotas and under the plans that Postgres keeps. They limit how long the heaviest changes take |

@@ -18,6 +18,12 @@
 //   access.stet, but a new function there could allow it. So access.tests tries each route.
 // - A viewer learns about a task's other boards. SeenTasks gives out only ids and positions from
 //   those, and task_view.tests compares the replies in two worlds.
+// - An offer is accepted by an outsider, or twice. That takes a Recipient, whose check is proved,
+//   and the rule offer_ends_once refuses to change one that has ended.
+// - An offer outlasts a recall, or its maker's access. Each change that could cause that is proved
+//   to call lapsing.stet, whose statements main.tests compares with a model.
+// - An offer shows either side more of the other. It holds copies of the task's words, a Recipient
+//   only reaches the task by accepting, and offers.tests compares the replies in two worlds.
 // - A change is made under a token that has been replaced. Each is proved to confirm its token once
 //   it has the lock, and accounts.tests tries that.
 // - Anything but ADMIN_TOKEN signs in as account 1. The check admin_has_no_token refuses to store
