@@ -1,8 +1,7 @@
 # Notes
 
 ## Open questions
-- Should a refused accept say less? It has sharing's refusals, as the ticket asks. So `wrong_column` tells the offered board whether the task is finished, and `quota` may tell it that the task is on 20 boards. Rule 14 is read as allowing those, since an accept that worked would show them more.
-- Should assigning hide who is on a board that accepted a task? Once it has a card, the task's viewers can tell whether someone is on one of its boards by assigning them, as after sharing. Rule 14 is read as being about the offer, and not the card.
+- Should a task's viewers see the names on its cards on boards that they don't belong to? The ticket for names asks for both on every card, but rules 8 and 14 hide those, and it names neither rule. So they're kept, and such a card has ids where it can't have names. Showing them would give a board's name and its columns' to everyone on any board that it shares a task with, or accepts one from.
 
 ## Rules that must always hold
 1. A task is never on a board twice.
@@ -20,6 +19,7 @@
 13. An offer only adds a card or moves a home when a member of the offered board accepts it, once, and only if its maker has seen the task, or with `as_home` belonged to its home, ever since making it.
 14. Until then, it shows that board nothing of the task but the offer. It never shows the task's viewers that board's column names, members or other tasks.
 15. After a recall, no earlier offer can be accepted.
+16. A name that's shown on a card belongs to the board or the column whose id is beside it.
 
 ## Other rules
 - Removing a column does to its cards what deleting a board does. To keep them all, combine the column with another.
@@ -34,6 +34,7 @@
 - An offer shows the title and description as they were when it was made. Its state changes once at most. An ended one stays in the task's list until the next to that board replaces it, and its id then gets 404.
 - Someone who answers an offer from only its other side gets 403, and from neither 404, whatever they send. A maker who no longer sees the task is on neither, unless they belong to the offered board. Someone on both sides may give any answer, even to their own offer.
 - An ended offer gets 409 `offer_ended`, but an accept whose body can't be read gets 400 first.
+- A refused accept has sharing's refusals. So `wrong_column` tells the offered board whether the task is finished, and `quota` may tell it that the task is on 20 boards. Rule 14 allows those, since an accept that worked would show them more.
 - An accepted card lands as a shared one does, and a refusal leaves the offer waiting. With `as_home`, the old home keeps its card, and if the new one has a card, that stays put and `column_id` is ignored.
 - A waiting offer lapses for good in any change after which its maker doesn't see the task, or with `as_home` doesn't belong to its home; that otherwise gives the board a card, or with `as_home` the home; or that recalls the task. Replacing its maker's token doesn't lapse it.
 - An offer isn't a card. It doesn't save a task from being discarded, or let anyone be assigned. It's deleted with its task or the offered board.
@@ -42,7 +43,9 @@
 - Staff can sign in as anyone but account 1, since they're shown the token that they issue. Asking for account 1's gets 409 `admin_account`, and one that an earlier version issued to it gets 401.
 - Replacing their token is the only way to lock someone out. No account can be removed or demoted, and they stay on their boards.
 - There's no rate limit, and all changes share one lock. So someone who keeps making the heaviest changes can make others' wait 30 s and fail.
-- A task's viewers see the ids of all of its boards and of the columns that it's in. By assigning someone, they also learn whether that person is on any of those boards.
+- A task's viewers see the ids of all of its boards and of the columns that it's in. By assigning someone, they also learn whether that person is on any of those boards. That includes a board that accepted it, since rule 14 is about the offer, and not the card.
+- A card has `board_name` if the caller belongs to its board or that's in the directory, and `column_name` only if they belong to it. Otherwise the field is left out. That goes by how things stand at the request, or after its change, and names are shown exactly as they were saved.
+- A retry under an idempotency key has the names that its first reply had, even if they've since been changed or hidden. One whose first reply came before cards had names has none.
 - Ids count up across all boards, so their gaps show how many boards, columns, tasks and offers were made, but not where.
 - With no `column_id`, a new or shared task goes last in the first open column, or in the finished one if it's finished. A task that's made in the finished column starts finished.
 - Sharing never finishes or reopens a task, so a column of the wrong kind gets 409.
