@@ -305,7 +305,7 @@ pub type Batch = List<Id<Tasks>> where it.size <= batch_size
 
 // Tasks that the caller sees, because each is on a board of theirs. A change to a task follows it
 // to all of its boards, so this reaches its cards even on those that the caller doesn't belong to.
-pub check SeenTasks { pub ids: Batch }
+pub check SeenTasks { account_id: Id<Accounts>, pub ids: Batch }
 
 fn sees_all(edit tx: Tx, account: Id<Accounts>, ids: Batch) -> Bool {
   seen = tx.one<Int>("""
@@ -319,7 +319,7 @@ fn sees_all(edit tx: Tx, account: Id<Accounts>, ids: Batch) -> Bool {
 // Fails with 404 unless the account sees every one of these tasks.
 fn see_as(edit tx: Tx, account: Id<Accounts>, take ids: Batch) -> SeenTasks {
   if not sees_all(edit tx, account, ids) { fail error.not_found() }
-  SeenTasks { ids }
+  SeenTasks { account_id: account, ids }
 }
 
 pub fn see(edit tx: Tx, caller: Colleague, take ids: Batch) -> SeenTasks {
@@ -347,6 +347,31 @@ pub fn SeenTasks.cards(self) -> sql.Writable<Cards, sql.Everyone> {
 
 fn SeenTasks.columns(self) -> sql.Rows<Columns> {
   Columns.rows().where("board_id in (select card.board_id from {@cards()})").read_only()
+}
+
+pub data NamedCard is Row {
+  id: Int,
+  task_id: Id<Tasks>,
+  board_id: Id<Boards>,
+  board_name: Text?,
+  column_id: Id<Columns>,
+  column_name: Text?,
+}
+
+// The tasks' cards, with the names that the caller may know. Seeing a task isn't enough for those.
+// A column's name is for its board's members, and so is a board's unless it's in the directory.
+pub fn SeenTasks.named_cards(self) -> sql.Rows<NamedCard> {
+  mine = Memberships.rows().where("account_id = {@account_id}")
+  """
+    select id, task_id, board_id, column_id, (
+      select board.name from {Boards.rows()}
+      where board.id = card.board_id and (board.takes_offers or exists (
+        select 1 from {mine} where membership.board_id = board.id))) as board_name, (
+      select board_column.name from {Columns.rows()}
+      where board_column.id = card.column_id and exists (
+        select 1 from {mine} where membership.board_id = card.board_id)) as column_name
+    from {@cards()}
+    """
 }
 
 pub data Origin is Row {
@@ -402,7 +427,7 @@ pub fn Member.as_viewer(self, edit tx: Tx, task_id: Id<Tasks>) -> Viewer {
   find_viewer(edit tx, @account_id, task_id)
 }
 
-pub fn Viewer.task(self) -> SeenTasks { SeenTasks { ids: [@task_id] } }
+pub fn Viewer.task(self) -> SeenTasks { SeenTasks { account_id: @account_id, ids: [@task_id] } }
 
 pub fn Viewer.is_also_seen_by(self, edit tx: Tx, account: Id<Accounts>) -> Bool {
   sees_all(edit tx, account, [@task_id])

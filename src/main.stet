@@ -17,7 +17,9 @@
 // - An outsider sees or changes a board or a task. A statement can only name a table through
 //   access.stet, but a new function there could allow it. So access.tests tries each route.
 // - A viewer learns about a task's other boards. SeenTasks gives out only ids and positions from
-//   those, and task_view.tests compares the replies in two worlds.
+//   those, and any name that's in the directory. task_view.tests compares replies in two worlds.
+// - A card shows another board's or column's name. One statement reads each name by the id that's
+//   beside it, and main.tests compares them with a model.
 // - An offer is accepted by an outsider, or twice. That takes a Recipient, whose check is proved,
 //   and the rule offer_ends_once refuses to change one that has ended.
 // - An offer outlasts a recall, or its maker's access. Each change that could cause that is proved

@@ -22,7 +22,13 @@ TaskView is Row {
 
 pub TaskView is row_ids.Searchable
 
-pub data Place is Json, Row { board_id: Id<Boards>, column_id: Id<Columns> }
+// A name that the caller may not know is left out.
+pub data Place is Json, Row {
+  board_id: Id<Boards>,
+  board_name: Text?,
+  column_id: Id<Columns>,
+  column_name: Text?,
+}
 
 pub fn TaskView.is_on(self, board: Id<Boards>) -> Bool {
   @cards.any(card => card.board_id == board)
@@ -34,7 +40,7 @@ data AssigneeRow is Row { task_id: Id<Tasks>, account_id: Id<Accounts> }
 // Returns the tasks in the order of `seen.ids`.
 pub fn all(edit tx: Tx, seen: SeenTasks) -> List<TaskView> {
   var views = Map.of(tx.all<TaskView>("select * from {seen.tasks()}"), view => (view.id, view))
-  for card in tx.all<CardRow>("select * from {seen.cards()} order by id") {
+  for card in tx.all<CardRow>("select * from {seen.named_cards()} card order by id") {
     views[card.task_id].cards.push(card.place)
   }
 

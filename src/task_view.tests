@@ -67,6 +67,18 @@ test "a task's viewer can't tell what its other boards and their columns are cal
   })
 }
 
+test "a task's viewer can't tell what a board in the directory calls its columns" {
+  set_time_limit(10m)
+  expect_hidden((hidden, version) => {
+    asia = hidden.asia
+    for column in [asia.to_do, asia.doing, asia.done] {
+      expect asia.admin.patch(asia.column_path(column), named(version)).status() == 200
+    }
+
+    asia.admin.patch(asia.path, `{"takes_offers":true}`)
+  })
+}
+
 test "a task's viewer can't tell what else is on its other boards" {
   set_time_limit(10m)
   expect_hidden((hidden, version) => {
