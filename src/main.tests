@@ -131,6 +131,20 @@ fn Chooser.recall(edit self, model: Model, tasks: [Int]) -> Action {
   :on_task(task, :recall(keep))
 }
 
+// Renames a column or its board, and mostly one that has cards.
+fn Chooser.rename(edit self, model: Model, name: Str) -> Request {
+  places = List.filled_by(model.columns.size, at => at)
+  column = model.columns[@mostly(places, at => not model.columns[at].cards.is_empty())]
+  caller = @mostly(people, id => model.roles.get((column.board, id)) == :admin)
+  action: BoardAction = if @rng.chance(0.5) {
+    :rename(name)
+  } else {
+    :rename_column(column.id, name)
+  }
+
+  Request { caller, action: :on_board(column.board, action) }
+}
+
 fn Chooser.or_none(edit self, id: Int) -> Int? {
   if @rng.chance(0.3) { none } else { id }
 }
@@ -140,12 +154,22 @@ const seeds: List<Int> = [1, 2, 3, 4, 5, 6] + seeds_with_offers
 
 fn random_requests(seed: Int) -> List<Request> {
   var chooser = Chooser { rng: random.new(seed), has_offers: seeds_with_offers.has(seed) }
-  var model = Model {}
-  List.filled_by(250, _ => {
+  var model = Model {}, requests = List<Request>()
+
+  // Renames are extra, and are drawn apart, so they don't change which other requests are sent.
+  var namer = Chooser { rng: random.new(seed + 100), has_offers: false }
+  for index in 0..250 {
     request = chooser.request(model)
     _ = model.answer(request)
-    request
-  })
+    requests.push(request)
+    if index % 10 == 5 and not model.columns.is_empty() {
+      rename = namer.rename(model, "Name {index}")
+      _ = model.answer(rename)
+      requests.push(rename)
+    }
+  }
+
+  requests
 }
 
 test "the server agrees with plain lists" with scenarios {
@@ -231,6 +255,18 @@ test "the random requests demote admins, leave columns out and move them ahead o
   expect is_reached(201, (_, request) => request.action is :on_board(_, :add_task(none)))
   expect is_reached(201, (_, request) => request.action is :on_board(_, :share(_, none)))
   expect is_reached(204, (_, request) => request.action is :on_board(_, :move_column(_, some(_))))
+}
+
+test "the random requests rename boards and columns that have cards" {
+  expect is_reached(200, (model, request) => {
+    request.action is :on_board(board, :rename(_))
+      and model.columns_of(board).any(column => not column.cards.is_empty())
+  })
+
+  expect is_reached(200, (model, request) => {
+    request.action is :on_board(_, :rename_column(id, _))
+      and model.columns.any(column => column.id == id and not column.cards.is_empty())
+  })
 }
 
 // Whether one of the random requests is a recall that changes its task as `wanted` says.

@@ -27,7 +27,7 @@ pub fn Mirror.step(edit self, request: Request) {
   expect (request, reply.status()) == (request, @model.answer(request))
   if reply.contains("home_board_id") {
     shown = json.decode<TaskSeen>(reply.body)
-    expect shown == task_seen(@model, shown.id)
+    expect shown == task_seen(@model, request.caller, shown.id)
   }
 }
 
@@ -46,11 +46,13 @@ fn send_to_board(client: TestClient, path: Str, action: BoardAction) -> Reply {
   match action {
     :show => client.get(path)
     :delete => client.delete(path)
+    :rename(name) => client.patch(path, naming(name))
     :take_offers(is_on) => client.patch(path, json.object().put("takes_offers", is_on).finish())
     :set_member(account, role) =>
       client.put("{path}/members/{account}", json.object().put("role", role.name).finish())
     :remove_member(account) => client.delete("{path}/members/{account}")
     :add_column => client.post("{path}/columns", `{"name":"More"}`)
+    :rename_column(column, name) => client.patch("{path}/columns/{column}", naming(name))
     :move_column(column, before) =>
       client.post("{path}/columns/{column}/move", ending(json.object(), "before", before))
     :combine(column, into) => client.post("{path}/columns/{column}/combine", field("into", into))
@@ -91,6 +93,8 @@ fn send_to_offer(client: TestClient, path: Str, answer: Answer) -> Reply {
   }
 }
 
+fn naming(name: Str) -> Text { json.object().put("name", name).finish() }
+
 // Ends a body with a field that's left out if it's none.
 fn ending(take body: json.Writer, name: Str, id: Int?) -> Text {
   if id is some(given) { body.put(name, given).finish() } else { body.finish() }
@@ -98,7 +102,7 @@ fn ending(take body: json.Writer, name: Str, id: Int?) -> Text {
 
 // ## All that there is to see
 
-data CardSeen is Json { board_id: Int, column_id: Int }
+data CardSeen is Json { board_id: Int, board_name: Text?, column_id: Int, column_name: Text? }
 
 data TaskSeen is Json {
   id: Int,
@@ -190,29 +194,37 @@ fn person_seen(model: Model, id: Int) -> PersonSeen {
   PersonSeen {
     id,
     boards: model.boards().filter(board => model.belongs(id, board)),
-    work: work.map(task => task_seen(model, task)),
+    work: work.map(task => task_seen(model, id, task)),
   }
 }
 
 fn board_seen(model: Model, id: Int) -> BoardSeen {
   members = people.filter(account => model.belongs(account, id))
+  reader = members[members.size - 1]  // The same one who reads it from the server.
   BoardSeen {
     id,
     members: members.map(account => MemberSeen { id: account, role: model.roles[(id, account)] }),
     columns: model.columns_of(id).map(column => ColumnSeen {
       id: column.id,
       is_finished: column.is_finished,
-      tasks: column.cards.map(task => task_seen(model, task)),
+      tasks: column.cards.map(task => task_seen(model, reader, task)),
     }),
     offers: model.waiting_offers().filter(offer => offer.board_id == id),
   }
 }
 
-fn task_seen(model: Model, id: Int) -> TaskSeen {
+fn task_seen(model: Model, reader: Int, id: Int) -> TaskSeen {
   task = model.tasks[id]
   cards = task.boards.flat_map(board => {
     holders = model.columns_of(board).filter(column => column.cards.has(id))
-    holders.map(column => CardSeen { board_id: board, column_id: column.id })
+    is_member = model.belongs(reader, board)
+    is_listed = model.directory.has(board)
+    holders.map(column => CardSeen {
+      board_id: board,
+      board_name: if is_member or is_listed { model.board_names[board] } else { none },
+      column_id: column.id,
+      column_name: if is_member { column.name } else { none },
+    })
   })
 
   TaskSeen {

@@ -16,10 +16,12 @@ pub type Action =
 pub type BoardAction =
   | show
   | delete
+  | rename(name: Text)
   | take_offers(Bool)
   | set_member(person: Int, role: BoardRole)
   | remove_member(person: Int)
   | add_column
+  | rename_column(column: Int, name: Text)
   | move_column(column: Int, before: Int?)
   | combine(column: Int, into: Int)
   | remove_column(column: Int)
@@ -50,7 +52,7 @@ fn refuse_unless(is_allowed: Bool, status: Int) {
 
 // ## The state
 
-pub data Column { id: Int, board: Int, is_finished: Bool, cards: List<Int> = [] }
+pub data Column { id: Int, board: Int, name: Text, is_finished: Bool, cards: List<Int> = [] }
 
 // `boards` are in the order that the task came to them.
 pub data Task { is_finished: Bool, home: Int, boards: List<Int> = [], assignees: Set<Int> = Set() }
@@ -69,6 +71,7 @@ pub data Offer is Json {
 
 // Each kind of id counts up from 1, as it does in a new database.
 pub data Model {
+  board_names: Map<Int, Text> = Map(),
   columns: List<Column> = [],
   tasks: Map<Int, Task> = Map(),
   roles: Map<(Int, Int), BoardRole> = Map(),  // Each key is a board and a person.
@@ -123,7 +126,8 @@ fn Model.carry_out(edit self, request: Request) -> Int {
     :add_board => {
       @last_board += 1
       @roles[(@last_board, request.caller)] = :admin
-      for is_finished in [false, false, true] { @add_column(@last_board, is_finished) }
+      @board_names[@last_board] = "Region"
+      for name in ["To do", "Doing", "Done"] { @add_column(@last_board, name, name == "Done") }
       201
     }
     :on_board(board, action) => {
@@ -153,8 +157,9 @@ fn BoardAction.needs_admin(self, caller: Int) -> Bool {
   match self {
     :show | :add_task(_) | :share(_, _) | :move_card(_, _, _) | :remove_card(_) => false
     :remove_member(person) => person != caller
-    :delete | :take_offers(_) | :set_member(_, _) => true
-    :add_column | :move_column(_, _) | :combine(_, _) | :remove_column(_) => true
+    :delete | :rename(_) | :take_offers(_) | :set_member(_, _) => true
+    :add_column | :rename_column(_, _) | :move_column(_, _) => true
+    :combine(_, _) | :remove_column(_) => true
   }
 }
 
@@ -166,6 +171,10 @@ fn Model.act_on_board(edit self, caller: Int, board: Int, action: BoardAction) -
       @roles.retain((key, _) => key.0 != board)
       @directory.retain(other => other != board)
       204
+    }
+    :rename(name) => {
+      @board_names[board] = name
+      200
     }
     :take_offers(is_on) => {
       @directory.retain(other => other != board)
@@ -185,8 +194,13 @@ fn Model.act_on_board(edit self, caller: Int, board: Int, action: BoardAction) -
       204
     }
     :add_column => {
-      @add_column(board, is_finished: false)
+      @add_column(board, "More", is_finished: false)
       201
+    }
+    :rename_column(column, name) => {
+      at = @index_of(@column(board, column).id)
+      @columns[at].name = name
+      200
     }
     :move_column(column, before) => {
       moved = @column(board, column)
@@ -344,9 +358,9 @@ fn Model.index_of(self, column: Int) -> Int {
   @columns.find_where(other => other.id == column) else panic("there's no such column")
 }
 
-fn Model.add_column(edit self, board: Int, is_finished: Bool) {
+fn Model.add_column(edit self, board: Int, name: Str, is_finished: Bool) {
   @last_column += 1
-  @columns.push(Column { id: @last_column, board, is_finished })
+  @columns.push(Column { id: @last_column, board, name, is_finished })
 }
 
 fn Model.add_card(edit self, task: Int, column: Column) {
