@@ -16,15 +16,16 @@ SHARED = int(sys.argv[1]) if len(sys.argv) > 1 else 500
 # Ann is account 2. Board 1 has 10,000 tasks, and the shared ones are on boards 2 to 20 too. Those
 # are assigned to Ann and 19 others, who are on no board past 3. All 20 boards have about 1,000
 # members. Board b's columns are 1000 * b + 1 and so on, and its third is the finished one.
+# Each board's and column's name is its id, padded to the longest that a name may be.
 FILL = f"""
 insert into account (name, role) select 'person ' || n, 'member' from generate_series(3, 1002) n;
-insert into board (name, created_by) select 'board ' || n, 2 from generate_series(1, 1000) n;
+insert into board (name, created_by) select rpad(n::text, 100, '🌍'), 2 from generate_series(1, 1000) n;
 insert into membership select id, 2, 'admin' from board;
 insert into membership select 1, n, 'member' from generate_series(3, 1001) n;
 insert into membership select b, n, 'member' from generate_series(2, 3) b, generate_series(4, 21) n;
 insert into membership select b, n, 'member' from generate_series(2, 20) b, generate_series(22, 1001) n;
 insert into board_column (id, board_id, name, is_finished, position)
-  select 1000 * b + n, b, 'column ' || n, n = 3, n
+  select 1000 * b + n, b, rpad((1000 * b + n)::text, 100, '🌍'), n = 3, n
   from generate_series(1, 1000) b, generate_series(1, 100) n where b <= 20 or n <= 3;
 insert into task (title, description, is_finished, home_board_id)
   select repeat('🌍', 200), repeat('🌍', 5000 * (t <= {SHARED})::int), false, 1
@@ -73,6 +74,15 @@ def listed_ids(path):
         _, page = call(token, "GET", f"{path}?after={page['next']}")
         ids += [item["id"] for item in page["items"]]
     return ids
+
+
+def expect_names(path):
+    """Reads a full page of tasks that are each on 20 boards."""
+    cards = [card for task in expect(200, "GET", path)["items"] for card in task["cards"]]
+    assert len(cards) == 200 * 20
+    for card in cards:
+        assert card["board_name"] == str(card["board_id"]).ljust(100, "🌍"), card
+        assert card["column_name"] == str(card["column_id"]).ljust(100, "🌍"), card
 
 
 def recall_from_every_board(task):
@@ -132,6 +142,13 @@ with running():
     assert listed_ids("/me/tasks") == list(range(1, SHARED + 1))
     assert len(listed_ids("/directory")) == len(listed_ids("/boards/102/offers")) == 1000
     assert listed_ids("/tasks/1/offers") == list(range(1, 21))
+    expect_names("/me/tasks")
+    expect_names("/boards/20/columns/20001/cards")
+    assert len(expect(200, "GET", "/tasks/1")["cards"]) == 20
+    assert len(expect(200, "PATCH", "/tasks/1", {"title": "🌎" * 200})["cards"]) == 20
+    for verb, column in (("finish", "20003"), ("reopen", "20001")):
+        moved = expect(200, "POST", f"/tasks/{SHARED}/{verb}")
+        assert moved["cards"][19]["column_name"] == column.ljust(100, "🌍")
 
     expect(204, "DELETE", "/boards/3/columns/3001")
     expect(200, "POST", "/tasks/10000/finish")
