@@ -46,6 +46,7 @@
 - A task's viewers see the ids of all of its boards and of the columns that it's in. By assigning someone, they also learn whether that person is on any of those boards. That includes a board that accepted it, since rule 14 is about the offer, and not the card.
 - A card has `board_name` if the caller belongs to its board or that's in the directory, and `column_name` only if they belong to it. Otherwise the field is left out. That goes by how things stand at the request, or after its change, and names are shown exactly as they were saved.
 - A retry under an idempotency key has the names that its first reply had, even if they've since been changed or hidden. One whose first reply came before cards had names has none.
+- A retry gets 409 `already_done` if a board or a column that its first reply showed has since been deleted, or combined into another.
 - Ids count up across all boards, so their gaps show how many boards, columns, tasks and offers were made, but not where.
 - With no `column_id`, a new or shared task goes last in the first open column, or in the finished one if it's finished. A task that's made in the finished column starts finished.
 - Sharing never finishes or reopens a task, so a column of the wrong kind gets 409.

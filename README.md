@@ -30,7 +30,7 @@ It listens on 127.0.0.1:8080, unless you set `HOST` and `PORT`. This session sta
 
 The last reply is:
 
-    {"items":[{"id":1,"title":"Translate the manual","description":"","is_finished":true,"home_board_id":2,"cards":[{"board_id":2,"column_id":6}],"assignee_ids":[2]}]}
+    {"items":[{"id":1,"title":"Translate the manual","description":"","is_finished":true,"home_board_id":2,"cards":[{"board_id":2,"board_name":"Asia","column_id":6,"column_name":"Done"}],"assignee_ids":[2]}]}
 
 ### Accounts and tokens
 
@@ -82,6 +82,8 @@ A *card* is a task's place on one board. A task's *viewers* are the members of a
 | `POST /offers/:offer/withdraw` | | Viewer | Takes it back |
 | `GET /healthz` | | Anyone | Says whether the server is ready |
 
+A task's `cards` each have a `board_id` and a `column_id`. **The names beside them are for that board's members.** Any other viewer gets no `column_name`, and only gets `board_name` if the board is in the directory, so a client has to fall back on the id.
+
 An offer shows its `id`, `task_id`, `board_id`, `offered_by`, `as_home` and `state`, and the task's `title` and `description` as they were when it was made. It's `waiting` until it's `accepted`, `declined`, `withdrawn` or `lapsed`. It lapses if its maker loses the task, or with `as_home` its home, if the board gets what was offered some other way, or if the task is recalled. **Offering a home gives away the right to recall or delete the task,** and the new home may recall it from the old one.
 
 A list has up to 200 `items`, or fewer with `?limit=`. If there are more, pass its `next` as `?after=`. A refusal has an `error`, and often a `code`. What you may not see gets 404. A change that's sent again within a day, with the same `idempotency-key` header, is only made once. Issuing a token is the exception. NOTES.md has the quotas and the finer rules.
@@ -114,15 +116,16 @@ These proofs stop at the SQL. The statements that find cards, tasks, roles and o
 - Account 1 has no stored token.
 - A task has at most one offer to each board, and an offer that has ended never changes.
 
-**Only tested:** who may see and change what, apart from the above; where new, finished and reopened cards land; which offers are stale; what an offer shows; each person's list; the quotas; and that a change is made wholly and once.
+**Only tested:** who may see and change what, apart from the above; where new, finished and reopened cards land; which offers are stale; what an offer shows; the names on a card, and who is shown them; each person's list; the quotas; and that a change is made wholly and once.
 
 | Test | What it tries |
 |-|-|
-| src/main.tests | Four people with different boards and roles send 2,500 random requests. After each, its status and every board and list have to match a plain model. Names and titles aren't compared |
+| src/main.tests | Four people with different boards and roles send 2,750 random requests. After each, its status and every board and list have to match a plain model. That includes the names on cards, but no other names or titles |
 | src/races.tests | Two people change the same tasks at once, and it has to end as the model does in one order or the other |
 | src/faults.tests | Crashes and lost messages while deleting a board or a task, recalling a task, accepting an offer, removing a column or a member, and combining columns. It samples the possible faults |
-| src/task_view.tests | A task's viewer is sent the same bytes whatever its other boards and their columns are called, and whatever else is on them. NOTES.md says what they do learn. Timing isn't compared |
+| src/task_view.tests | A task's viewer is sent the same bytes whatever its other boards and their columns are called, apart from a name in the directory, and whatever else is on them. NOTES.md says what they do learn. Timing isn't compared |
 | src/offers.tests | An offered board is sent the same bytes whatever has since been done to the task, unless it tries to accept or the offer ends. Before it's accepted, the task's viewers are too, whatever that board's columns, members and tasks, and whoever declined |
+| src/card_names.tests | The names on cards after renames, moves and retries, on other people's boards, and as the reader is removed from one |
 | src/access.tests | Each route, as someone from another team |
 | src/accounts.tests | A token is replaced while each kind of caller is sending a change. An upgrade ends account 1's token, and no other |
 | test/ and slow/ | The built program, as two copies, at full quotas and under the plans that Postgres keeps. They limit how long the heaviest changes take |
