@@ -146,9 +146,6 @@ with running():
     expect_names("/boards/20/columns/20001/cards")
     assert len(expect(200, "GET", "/tasks/1")["cards"]) == 20
     assert len(expect(200, "PATCH", "/tasks/1", {"title": "🌎" * 200})["cards"]) == 20
-    for verb, column in (("finish", "20003"), ("reopen", "20001")):
-        moved = expect(200, "POST", f"/tasks/{SHARED}/{verb}")
-        assert moved["cards"][19]["column_name"] == column.ljust(100, "🌍")
 
     expect(204, "DELETE", "/boards/3/columns/3001")
     expect(200, "POST", "/tasks/10000/finish")
@@ -158,6 +155,9 @@ with running():
     expect(204, "POST", "/boards/1/columns/1002/combine", {"into": 1003})
     assert listed_ids("/boards/1/columns/1003/cards") == [10000, *range(1, 10000)]
     assert count("card where not is_finished") == 0
+    for verb, column in (("reopen", "20001"), ("finish", "20003")):
+        moved = expect(200, "POST", f"/tasks/1/{verb}")
+        assert moved["cards"][-1]["column_name"] == column.ljust(100, "🌍")
 
     expect(204, "DELETE", "/boards/1/members/3")
     assert count("assignee") == 19 * SHARED
