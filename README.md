@@ -88,7 +88,7 @@ An offer shows its `id`, `task_id`, `board_id`, `offered_by`, `as_home` and `sta
 
 A list has up to 200 `items`, or fewer with `?limit=`. If there are more, pass its `next` as `?after=`. A refusal has an `error`, and often a `code`. What you may not see gets 404. A change that's sent again within a day, with the same `idempotency-key` header, is only made once. Issuing a token is the exception. NOTES.md has the quotas and the finer rules.
 
-Changes run one at a time, across all boards. That allowed about 400 a second on four cores with a local database. The heaviest changes, which finish or remove 10,000 tasks that are each on 20 boards, took 4 to 15 s, or nearly 30 s if that dropped 180,000 assignees. Removing a member took up to 18 s when that lapsed 100,000 offers. Other changes wait for those, and so do reads once the waiting changes hold every connection. After restoring a database, run `analyze`, or such changes can take minutes.
+Changes run one at a time, across all boards. That allowed about 400 a second on four cores with a local database. The heaviest changes, which finish or remove 10,000 tasks that are each on 20 boards, took 4 to 15 s, or nearly 30 s if that dropped 180,000 assignees. Removing a member took 17 to 30 s when that lapsed 100,000 offers. Other changes wait for those, and so do reads once the waiting changes hold every connection. After restoring a database, run `analyze`, or such changes can take minutes.
 
 ## What's proved, checked and tested
 
