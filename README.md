@@ -92,19 +92,22 @@ Changes run one at a time, across all boards. That allowed about 400 a second on
 
 ## What's proved, checked and tested
 
-**Proved:**
-- A move saves an order that has the card or column once, where it was asked for, and the rest as they were read.
-- A combined column is only removed after the other is saved with all the cards that were read from each, in the order that they had.
-- The positions that are written for an order put it in that order, with no ties, whatever positions were read. Only the card that's moved can get a lower one, so the others don't slip behind a reader's next page.
-- Deleting a board or a column discards exactly the tasks that were found to be on no other board. Each other task that loses its home goes to the first of its remaining boards, as they were listed.
-- A recall picks exactly those of the task's boards, as they were listed, that are neither its home nor kept. It picks none, and fails, if a kept board isn't among them. It only succeeds once it has asked to remove those cards, and then to drop the assignees without access.
-- No change writes to an account, or reaches a board or anything on one, before it has the one lock that they all share and has then checked its token again. That covers each statement that gets its table from `rows()` or `for_staff` in src/access.stet, as all of them do.
-- A caller is only let in as a board's admin, or allowed to remove someone else from it, if that's the role that was found for them. A request to delete or recall a task only succeeds if they were found to belong to its home.
-- A caller is only let in to accept or decline an offer if they were found on the offered board, and to withdraw one if they were found to see the task. A home is only offered by someone who was found to belong to it.
-- An accept only asks to add a card or move a home once it has marked the offer accepted, and only for that task and the offered board. It asks to move the home if that was offered, and only then.
-- A recall only succeeds once it has asked to lapse all of the task's waiting offers. Sharing, accepting a home, taking tasks off a board and removing a member each ask to lapse the stale offers of the tasks that they found, after making their change.
+**Proved,** as long as the SQL reads and writes what it should:
+- A move puts the card or column where it was asked for, once, and keeps the order of the rest.
+- A combined column is only removed once another has the cards from both, in the order that they had. That it's the column you chose is only tested.
+- The saved positions give that order, with no ties. A move gives no other card a lower position, so none of those slips behind a reader's next page.
+- Of the tasks that deleting a board or a column takes off it, exactly those that are on no other board are discarded. Any other that loses its home goes to the board that has had it longest. Which tasks are taken off is only tested.
+- A recall takes the task off exactly those boards that are neither its home nor kept, and then drops the assignees who lost access. It lapses all of the task's waiting offers. It fails if the task isn't on a kept board.
+- Before a change writes to an account, or reaches a board or anything on one, it takes the one lock that all changes share, and then checks its token again.
+- Only a caller with the admin role passes the check for a board's admins, or removes someone else from it.
+- Only a member of a task's home deletes it, recalls it or offers its home.
+- Only a member of the offered board accepts or declines an offer, and only a viewer of the task withdraws one.
+- An accept marks the offer accepted before it adds a card or moves a home, and only does those for that task and the offered board. It moves the home if that was offered, and only then. That it does add the card is only tested.
+- Sharing a task, accepting a home, removing a member, and deleting a board or a column each lapse stale offers. The first three do so after making their change. For the deletions that's only tested, as is lapsing when a single card is removed.
 
-These proofs stop at the SQL. The statements that find cards, tasks, roles and offers, that list a task's boards oldest first, that write the positions and the plans, that remove a recall's cards and assignees, and that end an offer, move a home or pick the offers to lapse are only tested. So are the check of a token, the splitting of a board's tasks into batches, and the library's lock.
+**These proofs leave out two things, which are only tested:**
+- **Working out who the caller is.** That's checking their token, and finding their role on a board, whether they see a task, and whether they belong to its home. A slip that made every member an admin would leave every proof standing.
+- **The SQL.** That's each statement that finds, orders, writes or removes rows, including those that pick the assignees to drop and the offers to lapse. Splitting tasks into batches and the library's lock aren't proved either.
 
 **Checked by the database, which refuses a change that would break one:**
 - A task is on a board at most once, and its home is a board that it's on.
