@@ -18,6 +18,8 @@ One bug, of speed, which takes a very large installation. I found no wrong answe
 
 The time varies with the data. With 5,000 other people it took 15 to 19 s, and 79 s in one run whose rows were loaded by SQL. With 200 boards and 1,000 other people, also loaded by SQL, it took 11 s.
 
+It was tried twice more on 2027-01-09. With the input above loaded by SQL and followed by `analyze`, the deletions took 36 and 40 s, and each gave the other person a 503. Made through the API and left to autovacuum, with no `analyze` by hand, they took 12 s each, and the other person got 201. So the same sizes aren't always this slow.
+
 ### For the owner to decide
 
 Each of these follows README.md and NOTES.md, but could hurt someone. I saw each happen.
