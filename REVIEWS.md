@@ -1,5 +1,50 @@
 # Reviews
 
+## 2027-01-09, of cd7f93b
+
+A second review of the same code, which looked where the one below didn't. It found one more bug of speed, which also takes a large installation, and no wrong answer, lost data, leak or panic. The earlier bug and its five questions are still open. I didn't check what README.md calls proved.
+
+### Bug: removing a newcomer from a new board can take two minutes
+
+**Input.** This was on Postgres 15, with autovacuum on and its usual settings. It's within the quotas.
+1. About 40 people have 90 boards, each with 10,000 finished tasks that have one assignee. Load those by SQL, and then run `vacuum analyze`. The rest is through the API.
+2. Staff add Cy. Ann makes eight new boards, and adds him to each.
+3. She adds 10,000 tasks to each new board, and assigns them all to Cy. None is shared or offered.
+4. Two minutes later, she sends `DELETE /boards/:board/members/:account` to take Cy off one of them. A second after that, someone who is on no board sends `POST /boards`.
+
+**Right answer.** 204 within seconds, and then 201. It only drops 10,000 assignees, and README.md gives under 30 s for a change that drops 180,000. It only asks for `analyze` after a restore, and there was none.
+
+**What it did.** The removal took 117 s, and the other person got 503 after 30 s. Cy then left a second board himself, which took 102 s, with another 503. The right numbers of assignees were left. Autovacuum hadn't analyzed the tasks, cards or assignees again. After `analyze` by hand, the same removal from a third board took 0.2 s.
+
+Other inputs were slow too. Each had a new person, new boards of 10,000 tasks, and no `analyze` since the old rows were loaded.
+
+| Old tasks | What's new | The removal took |
+|-|-|-|
+| 900,000 | As above, with the tasks and assignees loaded by SQL, which is quicker to set up | 71 s |
+| 400,000 | Three boards of tasks that are assigned to him, by SQL | 23 s |
+| 400,000 | One board of those, through the API | 5 s |
+| 400,000, each with a declined offer | One board with no assignees, where he made three offers of each task, through the API | 14 s |
+
+Unlike the earlier bug, this one goes away with `analyze`, and the person is on only a few boards.
+
+### For the owner to decide
+
+Each of these follows README.md and NOTES.md, or isn't covered there, but could hurt someone. I saw each happen.
+1. **Text that was erased from a task still shows in its old offers.** Ann offers a task to HR with a password in its description, and withdraws the offer. She erases the password and recalls the task. Asia later accepts the task, and its members read the password in `GET /tasks/:task/offers`. Only deleting the task or HR's board, or a new offer to HR, removes it.
+2. **Anyone can pose as another team in the directory.** Cy makes a second board called Legal, and the two entries differ only in their ids. Ann offers a task's home to the wrong one. Cy accepts and recalls it, and she gets 404 for it.
+3. **Someone who is locked out can still give a task away.** Bo offers the home of Europe's task to Cy's board, and is then locked out. Cy accepts and deletes the task, which Europe loses too. Removing Bo from Europe would lapse the offer, but README.md's steps for a lock-out don't mention that.
+4. **Restoring a backup undoes a later lock-out.** Bo's old token got 401 before the restore, and 200 after it. README.md only says to run `analyze`.
+5. **A board fills up with finished work.** With 10,000 finished cards, a new task gets 409 `quota`. The finished column can't be deleted or combined away, so the cards have to go one at a time, or with the board.
+6. **`GET /healthz` says `ok` while that copy can't reach the database,** and its signed-in requests get 503. A load balancer would keep sending it callers.
+
+### What I tried
+- Finishing 10,000 tasks on 20 boards by a combine, with two copies, while the database was cut off, the copy was frozen or sent SIGTERM, the caller hung up, or 40 readers fetched 6.5 MB pages. Each was made wholly or not at all, a retry under its key made it once, and the cards kept their order. The frozen copy held up the other for 3 s.
+- Timing reads, moves, combines and removals in 248 random installations, with up to 5,000 people, 1,000 boards and 110,000 tasks, and with fresh or old statistics. None failed. Two removals of a member took 20 and 25 s, which led to the bug, and all else took under 7 s.
+- Deleting an empty board with 1,000 members. That took 5 s when they had 2 million assignments on other boards, and 7 s with 4 million. Other changes waited, but none failed.
+- Upgrading from two earlier builds, with keys from before the upgrade, and going back. Also a dump and restore, six copies starting together on an empty database, and the session in README.md.
+- Idempotency keys that were odd, long, expired, used by two people or reused for another `PATCH`, and retries after stepping down or leaving.
+- Repeated fields, deeply nested JSON, odd queries, 40 changes whose bodies stalled, and 2,000 wrong tokens. None held up another caller.
+
 ## 2027-01-08, of 3c6dc28
 
 One bug, of speed, which takes a very large installation. I found no wrong answer, lost data, leak or panic.
