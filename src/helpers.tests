@@ -85,6 +85,10 @@ pub fn TestBoard.combine(self, column: Int, into: Int) -> Reply {
   @admin.post("{@column_path(column)}/combine", field("into", into))
 }
 
+pub fn TestBoard.home_of(self, task: Int) -> Int {
+  @admin.get("/tasks/{task}").int_at("home_board_id")
+}
+
 // Returns the titles in each column, as in "[a b] [] [c]".
 pub fn TestBoard.picture(self) -> Text {
   columns = texts(@admin.get(@path), "columns", "id").map(column => {

@@ -17,8 +17,6 @@ fn stored_titles() -> List<Text> {
   test_db.rows("select title from task order by id").filter_map(cells => cells[0])
 }
 
-fn TestBoard.home_of(self, task: Int) -> Int { @admin.get("/tasks/{task}").int_at("home_board_id") }
-
 test "deleting a board discards only the tasks that are on no other" {
   with_server(() => {
     (europe, asia, _) = three_boards()
