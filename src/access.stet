@@ -345,6 +345,10 @@ pub fn SeenTasks.cards(self) -> sql.Writable<Cards, sql.Everyone> {
   Cards.rows().where("task_id = any({@ids})")
 }
 
+pub fn SeenTasks.callers_memberships(self) -> sql.Rows<Memberships> {
+  Memberships.rows().where("account_id = {@account_id}").read_only()
+}
+
 fn SeenTasks.columns(self) -> sql.Rows<Columns> {
   Columns.rows().where("board_id in (select card.board_id from {@cards()})").read_only()
 }
@@ -361,7 +365,7 @@ pub data NamedCard is Row {
 // The tasks' cards, with the names that the caller may know. Seeing a task isn't enough for those.
 // A column's name is for its board's members, and so is a board's unless it's in the directory.
 pub fn SeenTasks.named_cards(self) -> sql.Rows<NamedCard> {
-  mine = Memberships.rows().where("account_id = {@account_id}")
+  mine = @callers_memberships()
   """
     select id, task_id, board_id, column_id, (
       select board.name from {Boards.rows()}

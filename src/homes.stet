@@ -3,15 +3,19 @@ import sql { Row }
 import server/row_ids { Id }
 import ./access { Boards, Tasks }
 
-// `boards` are all that the task is on, starting with the one that has had it longest.
-pub data Whereabouts is Row { task: Id<Tasks>, home: Id<Boards>, boards: List<Id<Boards>> }
+pub data Whereabouts is Row {
+  task: Id<Tasks>,
+  home: Id<Boards>,
+  boards: List<Id<Boards>>,  // All that it's on, starting with the one that has had it longest.
+  own: List<Id<Boards>>,     // Those of them that the caller belongs to.
+}
 
 // Returns the task's home once it's off the board `leaving`, or none if it's then on no board.
 fn Whereabouts.home_after(self, leaving: Id<Boards>) -> Id<Boards>? {
   claim (result is none) == every board in @boards { board == leaving }
   claim if result is some(home) { home != leaving and @boards.has(home) }
   claim if @home != leaving and @boards.has(@home) { result == @home }
-  claim if result is some(home) and home != @home { is_oldest_left(self, home, leaving) }
+  claim if result is some(home) and home != @home { is_next_in_line(self, home, leaving) }
 
   others = @boards.filter(board => board != leaving)
   if others.has(@home) { @home } else { others.first() }
@@ -37,15 +41,22 @@ pub fn plan(tasks: [Whereabouts], leaving: Id<Boards>) -> Plan {
     }
   }
 
-  // A new home is the board that has had the task longest, of those that it's still on. No task
-  // moves from a home that it's on.
+  // A new home is the next in line of the boards that the task is still on. No task moves from a
+  // home that it's on.
   claim every new in result.rehomed {
     any entry in tasks {
       entry.task == new.task
         and new.board != leaving
         and entry.boards.has(new.board)
-        and is_oldest_left(entry, new.board, leaving)
+        and is_next_in_line(entry, new.board, leaving)
         and (entry.home == leaving or not entry.boards.has(entry.home))
+    }
+  }
+
+  // The caller isn't left outside a task's new home while it's still on a board of theirs.
+  claim every new in result.rehomed {
+    any entry in tasks {
+      entry.task == new.task and (entry.own.has(new.board) or not is_kept_by_caller(entry, leaving))
     }
   }
 
@@ -84,6 +95,18 @@ spec fn is_elsewhere(task: Whereabouts, leaving: Id<Boards>) -> Bool {
   any board in task.boards { board != leaving }
 }
 
-spec fn is_oldest_left(task: Whereabouts, board: Id<Boards>, leaving: Id<Boards>) -> Bool {
-  task.boards.find_where(other => other != leaving) is some(at) and task.boards[at] == board
+spec fn is_kept_by_caller(task: Whereabouts, leaving: Id<Boards>) -> Bool {
+  any board in task.boards { board != leaving and task.own.has(board) }
+}
+
+// Whether the board has had the task longest of the caller's that are left, or else of all that
+// are.
+spec fn is_next_in_line(task: Whereabouts, board: Id<Boards>, leaving: Id<Boards>) -> Bool {
+  oldest = if is_kept_by_caller(task, leaving) {
+    task.boards.find_where(other => other != leaving and task.own.has(other))
+  } else {
+    task.boards.find_where(other => other != leaving)
+  }
+
+  oldest is some(at) and task.boards[at] == board
 }

@@ -355,3 +355,43 @@ test "no offer is accepted twice, after a recall, or once its maker has lost the
     }
   }
 }
+
+// A home that a request took from a task. `boards` are those that it was left on, oldest first, and
+// `own` are the ones of those that the caller belongs to.
+data LostHome { action: Action, new_home: Int, boards: List<Int>, own: List<Int> }
+
+fn lost_homes() -> List<LostHome> {
+  var found = List<LostHome>()
+  for seed in seeds {
+    var model = Model {}
+    for request in random_requests(seed) {
+      earlier = copy model.tasks
+      _ = model.answer(request)
+      for id, task in model.tasks {
+        if earlier.get(id) is some(was) and not task.boards.has(was.home) {
+          own = task.boards.filter(board => model.belongs(request.caller, board))
+          found.push(LostHome {
+            action: request.action,
+            new_home: task.home,
+            boards: task.boards,
+            own,
+          })
+        }
+      }
+    }
+  }
+
+  found
+}
+
+test "nobody gives a lost home away while the task is on a board of theirs" {
+  found = lost_homes()
+  expect found.all(lost => lost.own.is_empty() or lost.own.has(lost.new_home))
+
+  // The requests lose homes in each way where that matters, and some where it can't be helped.
+  actions = found.filter(lost => lost.new_home != lost.boards[0]).map(lost => lost.action)
+  expect actions.any(action => action is :on_board(_, :delete))
+  expect actions.any(action => action is :on_board(_, :remove_column(_)))
+  expect actions.any(action => action is :on_board(_, :remove_card(_)))
+  expect found.any(lost => lost.own.is_empty() and lost.boards.size > 1)
+}

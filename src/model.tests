@@ -167,7 +167,7 @@ fn Model.act_on_board(edit self, caller: Int, board: Int, action: BoardAction) -
   match action {
     :show => 200
     :delete => {
-      for column in @columns_of(board) { @remove_column(column) }
+      for column in @columns_of(board) { @remove_column(caller, column) }
       @roles.retain((key, _) => key.0 != board)
       @directory.retain(other => other != board)
       204
@@ -219,7 +219,7 @@ fn Model.act_on_board(edit self, caller: Int, board: Int, action: BoardAction) -
       204
     }
     :remove_column(column) => {
-      @remove_column(@removable_column(board, column))
+      @remove_column(caller, @removable_column(board, column))
       204
     }
     :add_task(column) => {
@@ -243,7 +243,7 @@ fn Model.act_on_board(edit self, caller: Int, board: Int, action: BoardAction) -
     :remove_card(task) => {
       refuse_unless(@is_on(task, board), 404)
       refuse_unless(@tasks[task].boards.size > 1, 409)
-      @remove_card(task, board)
+      @remove_card(caller, task, board)
       204
     }
   }
@@ -254,14 +254,14 @@ fn Model.act_on_task(edit self, caller: Int, task: Int, action: TaskAction) -> I
     :show => 200
     :delete => {
       refuse_unless(@belongs(caller, @tasks[task].home), 403)
-      for board in copy @tasks[task].boards { @remove_card(task, board) }
+      for board in copy @tasks[task].boards { @remove_card(caller, task, board) }
       204
     }
     :recall(keep) => {
       refuse_unless(@belongs(caller, @tasks[task].home), 403)
       refuse_unless(keep.all(board => @is_on(task, board)), 409)
       for board in copy @tasks[task].boards {
-        if board != @tasks[task].home and not keep.has(board) { @remove_card(task, board) }
+        if board != @tasks[task].home and not keep.has(board) { @remove_card(caller, task, board) }
       }
 
       for edit offer in @offers {
@@ -418,19 +418,19 @@ fn Model.combine(edit self, source: Column, target: Column) {
   @columns.retain(column => column.id != source.id)
 }
 
-fn Model.remove_card(edit self, task: Int, board: Int) {
+fn Model.remove_card(edit self, caller: Int, task: Int, board: Int) {
   @lift_card(task, board)
   @tasks[task].boards.retain(other => other != board)
-  if @tasks[task].home == board and @tasks[task].boards.first() is some(oldest) {
-    @tasks[task].home = oldest
-  }
+  left = @tasks[task].boards
+  in_line = left.filter(other => @belongs(caller, other)) + left
+  if @tasks[task].home == board and in_line.first() is some(next) { @tasks[task].home = next }
 
   @tasks.retain((_, kept) => not kept.boards.is_empty())
   @drop_assignees_without_access()
 }
 
-fn Model.remove_column(edit self, column: Column) {
-  for task in column.cards { @remove_card(task, column.board) }
+fn Model.remove_column(edit self, caller: Int, column: Column) {
+  for task in column.cards { @remove_card(caller, task, column.board) }
   @columns.retain(other => other.id != column.id)
 }
 

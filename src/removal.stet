@@ -135,7 +135,10 @@ fn take_batch_off_board(edit tx: Tx, member: Member, seen: SeenTasks) {
 fn whereabouts(edit tx: Tx, seen: SeenTasks) -> List<Whereabouts> {
   tx.all<Whereabouts>("""
     select task.id as task, task.home_board_id as home,
-      array_agg(card.board_id order by card.id) as boards
+      array_agg(card.board_id order by card.id) as boards,
+      array_remove(array_agg((
+        select membership.board_id from {seen.callers_memberships()}
+        where membership.board_id = card.board_id)), null) as own
     from {seen.tasks()} join {seen.cards()} on card.task_id = task.id
     group by task.id, task.home_board_id
     """)
