@@ -20,12 +20,13 @@
 14. Until then, it shows that board nothing of the task but the offer. It never shows the task's viewers that board's column names, members or other tasks.
 15. After a recall, no earlier offer can be accepted.
 16. A name that's shown on a card belongs to the board or the column whose id is beside it.
+17. A lost home never passes to a board that the person making the change isn't on, while the task is on one of theirs.
 
 ## Other rules
 - Removing a column does to its cards what deleting a board does. To keep them all, combine the column with another.
 - An open column may be combined into the finished one, which finishes those tasks on every board. The finished column can't be combined into another, or removed.
-- A task's home starts as the board that it was made on, and moves to a board that accepts it `as_home`. A lost home passes to the board that has had the task longest. A board that gets a task again counts as the newest to have it.
-- Anyone who sees a task may add it to a board of theirs, even after a recall. Removing a member takes no card off any board, so they keep such a task until it's recalled. If theirs has had it longest when its home goes, it becomes the home.
+- A task's home starts as the board that it was made on, and moves to a board that accepts it `as_home`. However it loses its home card, the home passes to the board that has had it longest, of the remaining ones that the person making the change belongs to, or of all that remain if they belong to none. Their role there doesn't matter. A board that gets a task again counts as the newest to have it.
+- Anyone who sees a task may add it to a board of theirs, even after a recall. Removing a member takes no card off any board, so they keep such a task until it's recalled. Theirs can still become its home, if whoever takes it off its home belongs to theirs too, or to none of its other boards.
 - Any member of a task's home may recall it, even from boards that they don't belong to. Any other viewer gets 403, and anyone else 404, whatever boards they list.
 - A recall's `keep` is required. It may be empty, or list the home or a board twice. If it has a board that the task isn't on, nothing changes, and the reply is the same 409 `not_on_board` whether or not that board exists.
 - A recall only removes cards, drops the assignees who no longer see the task, and lapses its waiting offers. With no card to remove, it still gets 200 and lapses them.
@@ -43,7 +44,7 @@
 - Staff can sign in as anyone but account 1, since they're shown the token that they issue. Asking for account 1's gets 409 `admin_account`, and one that an earlier version issued to it gets 401.
 - Replacing their token is the only way to lock someone out. No account can be removed or demoted, and they stay on their boards.
 - There's no rate limit, and all changes share one lock. So someone who keeps making the heaviest changes can make others' wait 30 s and fail.
-- A task's viewers see the ids of all of its boards and of the columns that it's in. By assigning someone, they also learn whether that person is on any of those boards. That includes a board that accepted it, since rule 14 is about the offer, and not the card.
+- A task's viewers see the ids of all of its boards and of the columns that it's in. By assigning someone, they also learn whether that person is on any of those boards, and where a lost home passes can show which of them the person who made that change is on. That includes a board that accepted it, since rule 14 is about the offer, and not the card.
 - A card has `board_name` if the caller belongs to its board or that's in the directory, and `column_name` only if they belong to it. Otherwise the field is left out. That goes by how things stand at the request, or after its change, and names are shown exactly as they were saved.
 - A retry under an idempotency key has the names that its first reply had, even if they've since been changed or hidden. One whose first reply came before cards had names has none.
 - A retry gets 409 `already_done` if a board or a column that its first reply showed has since been deleted, or combined into another.

@@ -84,6 +84,8 @@ A *card* is a task's place on one board. A task's *viewers* are the members of a
 
 A task's `cards` each have a `board_id` and a `column_id`. **The names beside them are for that board's members.** Any other viewer gets no `column_name`, and only gets `board_name` if the board is in the directory, so a client has to fall back on the id.
 
+When you take a task off its home, by removing its card, its column or the board, the home passes to whichever of your own boards has had the task longest. **If it's on none of yours, the home passes to whichever board has had it longest,** even that of someone you've removed, who can then delete it everywhere. So recall the task first, keeping only the boards that you trust.
+
 An offer shows its `id`, `task_id`, `board_id`, `offered_by`, `as_home` and `state`, and the task's `title` and `description` as they were when it was made. It's `waiting` until it's `accepted`, `declined`, `withdrawn` or `lapsed`. It lapses if its maker loses the task, or with `as_home` its home, if the board gets what was offered some other way, or if the task is recalled. **Offering a home gives away the right to recall or delete the task,** and the new home may recall it from the old one.
 
 A list has up to 200 `items`, or fewer with `?limit=`. If there are more, pass its `next` as `?after=`. A refusal has an `error`, and often a `code`. What you may not see gets 404. A change that's sent again within a day, with the same `idempotency-key` header, is only made once. Issuing a token is the exception. NOTES.md has the quotas and the finer rules.
@@ -96,7 +98,7 @@ Changes run one at a time, across all boards. That allowed about 400 a second on
 - A move puts the card or column where it was asked for, once, and keeps the order of the rest.
 - A combined column is only removed once another has the cards from both, in the order that they had. That it's the column you chose is only tested.
 - The saved positions give that order, with no ties. A move gives no other card a lower position, so none of those slips behind a reader's next page.
-- Of the tasks that deleting a board or a column takes off it, exactly those that are on no other board are discarded. Any other that loses its home goes to the board that has had it longest. Which tasks are taken off is only tested.
+- Of the tasks that deleting a board or a column takes off it, exactly those that are on no other board are discarded. Any other that loses its home goes to the oldest of its boards that the caller belongs to, or else to the oldest of all. Which tasks are taken off, and finding which of their boards are the caller's, are only tested.
 - A recall takes the task off exactly those boards that are neither its home nor kept, and then drops the assignees who lost access. It lapses all of the task's waiting offers. It fails if the task isn't on a kept board.
 - Before a change writes to an account, or reaches a board or anything on one, it takes the one lock that all changes share, and then checks its token again.
 - Only a caller with the admin role passes the check for a board's admins, or removes someone else from it.
@@ -123,7 +125,7 @@ Changes run one at a time, across all boards. That allowed about 400 a second on
 
 | Test | What it tries |
 |-|-|
-| src/main.tests | Four people with different boards and roles send 2,750 random requests. After each, its status and every board and list have to match a plain model. That includes the names on cards, but no other names or titles |
+| src/main.tests | Four people with different boards and roles send 3,025 random requests. After each, its status and every board and list have to match a plain model. That includes the names on cards, but no other names or titles |
 | src/races.tests | Two people change the same tasks at once, and it has to end as the model does in one order or the other |
 | src/faults.tests | Crashes and lost messages while deleting a board or a task, recalling a task, accepting an offer, removing a column or a member, and combining columns. It samples the possible faults |
 | src/task_view.tests | A task's viewer is sent the same bytes whatever its other boards and their columns are called, apart from a name in the directory, and whatever else is on them. NOTES.md says what they do learn. Timing isn't compared |

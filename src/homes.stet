@@ -18,7 +18,8 @@ fn Whereabouts.home_after(self, leaving: Id<Boards>) -> Id<Boards>? {
   claim if result is some(home) and home != @home { is_next_in_line(self, home, leaving) }
 
   others = @boards.filter(board => board != leaving)
-  if others.has(@home) { @home } else { others.first() }
+  if others.has(@home) { return @home }
+  @boards.first_where(board => board != leaving and @own.has(board)) else others.first()
 }
 
 pub data NewHome { task: Id<Tasks>, board: Id<Boards> }

@@ -6,6 +6,8 @@
 // - A task is finished on only some boards. Foreign keys tie each card to its task and its column.
 // - A task that's on another board is discarded, or is left with no home. homes.plan is proved not
 //   to do that, and foreign keys tie a task to its cards and its home.
+// - A lost home passes to someone else's board while the task is on one of the caller's. homes.plan
+//   is proved not to do that either, and every way to lose a home goes through it.
 // - A recall leaves a task on a board that wasn't kept, or takes it off its home. The boards that
 //   it leaves are proved to be just the others, and recall.tests tries the statement.
 // - Someone outside a task's home recalls it. That takes a HomeMember, whose check is proved.

@@ -149,7 +149,7 @@ fn Chooser.or_none(edit self, id: Int) -> Int? {
   if @rng.chance(0.3) { none } else { id }
 }
 
-const seeds_with_offers: List<Int> = [7, 8, 9, 10]
+const seeds_with_offers: List<Int> = [7, 8, 9, 10, 12]
 const seeds: List<Int> = [1, 2, 3, 4, 5, 6] + seeds_with_offers
 
 fn random_requests(seed: Int) -> List<Request> {

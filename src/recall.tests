@@ -160,7 +160,9 @@ test "a board that gets a task back after a recall is the newest to have it" {
 test "the right to recall a task passes with its home" {
   with_server(() => {
     Team { ann, bo, cy, europe, asia, mine, task } = set_up()
-    expect ann.delete("{europe.path}/cards/{task}").status() == 204
+    di = person("di")  // She's on none of its other boards, so the home passes to the oldest.
+    europe.admit(di)
+    expect di.delete("{europe.path}/cards/{task}").status() == 204
 
     expect recall(ann, task, keep: [asia.id]).status() == 403
     expect_task(recall(bo, task, keep: [asia.id]), [mine, asia], [ann, bo, cy])
