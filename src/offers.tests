@@ -1,8 +1,14 @@
+import server/db { Schema }
 import server/scenarios { Reply, TestClient }
+import server/test_db
 import server/two_worlds
+import ./company { Company }
+import ./database
 import ./helpers {
-  TestBoard, answer, assign, field, id_of, new_board, offer, person, texts, with_server,
+  TestBoard, admin_token, answer, assign, field, id_of, new_board, offer, person, recall, staff,
+  texts, with_server,
 }
+import ./main
 import ./teams { Teams, expect_conflict, set_up, waiting_at }
 
 with scenarios
@@ -47,6 +53,66 @@ test "an offer shows the task as it was, and gives the board nothing more" {
     expect cy.post("{asia.path}/cards", field("task_id", task)).status() == 404
     expect_conflict(ann.put("{teams.path()}/assignees/{id_of(cy)}", ""), "no_access")
     expect bo.get("{asia.path}/offers").status() == 404
+  })
+}
+
+test "words that were erased from a task show in its offers only while those wait" {
+  with_server(() => {
+    Company { ann, cy, di, africa, hr, task, .. } = company.set_up()
+    path = "/tasks/{task}"
+    expect ann.patch(path, `{"description":"password hunter2"}`).status() == 200
+    withdrawn = offer(ann, task, hr.id).int_at("id")
+    expect ann.patch(path, `{"description":""}`).status() == 200
+    for list in [di.get("{hr.path}/offers"), ann.get("{path}/offers")] {
+      expect texts(list, "items", "description") == ["password hunter2"]
+    }
+
+    expect answer(ann, withdrawn, "withdraw").status() == 204
+    expect answer(cy, offer(ann, task, africa.id).int_at("id"), "accept").status() == 200
+    expect cy.get("{path}/offers").json_at("items")
+      == `[{"id":1,"task_id":1,"board_id":5,"offered_by":2,"as_home":false,"state":"withdrawn"},`
+        + `{"id":2,"task_id":1,"board_id":4,"offered_by":2,"as_home":false,"state":"accepted"}]`
+  })
+}
+
+test "a declined or a lapsed offer has no words either, but a retry repeats its first reply" {
+  with_server(() => {
+    Company { ann, di, africa, hr, task, .. } = company.set_up()
+    retrying = ann.with_header("idempotency-key", "k")
+    made = offer(retrying, task, hr.id)
+    expect offer(ann, task, africa.id).status() == 201
+    expect answer(di, made.int_at("id"), "decline").status() == 204
+    expect recall(ann, task, keep: []).status() == 200
+
+    expect ann.get("/tasks/{task}/offers").json_at("items")
+      == `[{"id":1,"task_id":1,"board_id":5,"offered_by":2,"as_home":false,"state":"declined"},`
+        + `{"id":2,"task_id":1,"board_id":4,"offered_by":2,"as_home":false,"state":"lapsed"}]`
+    expect made.text_at("title") == "T" and offer(retrying, task, hr.id).body == made.body
+  })
+}
+
+// Account 1's task has an offer that was withdrawn. It's one statement, since the database's rules
+// are checked after each.
+const ended_earlier: Sql = """
+  do $$ begin
+    insert into board (name, created_by) values ('Europe', 1), ('HR', 1);
+    insert into membership select id, 1, 'admin' from board;
+    insert into board_column (board_id, name, is_finished, position)
+      select id, 'Column', n = 2, n from board, generate_series(1, 2) n order by id, n;
+    insert into task (title, description, is_finished, home_board_id) values ('T', '', false, 1);
+    insert into card (task_id, board_id, column_id, is_finished, position)
+      values (1, 1, 1, false, 1);
+    insert into offer (task_id, board_id, offered_by, as_home, state, title, description)
+      values (1, 2, 1, false, 'withdrawn', 'T', 'password hunter2');
+  end $$
+  """
+
+test "nor does an offer that ended under an earlier version" {
+  earlier = database.Migrations.steps[..16]  // Those up to offer_ends_once.
+  settings = ["ADMIN_TOKEN={admin_token}"]
+  test_db.run(main.main, earlier, settings: settings, inserts: [ended_earlier], () => {
+    expect staff().get("/tasks/1/offers").json_at("items")
+      == `[{"id":1,"task_id":1,"board_id":2,"offered_by":1,"as_home":false,"state":"withdrawn"}]`
   })
 }
 
