@@ -184,7 +184,7 @@ pub fn picture_of(model: Model) -> Picture {
     people: people.map(id => person_seen(model, id)),
     boards: model.boards().map(id => board_seen(model, id)),
     directory: model.directory.keys().sorted(),
-    offers: model.offers,
+    offers: model.offers.map(offer => offer.as_shown()),
     stored_tasks: model.tasks.size,
   }
 }
@@ -209,7 +209,9 @@ fn board_seen(model: Model, id: Int) -> BoardSeen {
       is_finished: column.is_finished,
       tasks: column.cards.map(task => task_seen(model, reader, task)),
     }),
-    offers: model.waiting_offers().filter(offer => offer.board_id == id),
+    offers: model.waiting_offers()
+      .filter(offer => offer.board_id == id)
+      .map(offer => offer.as_shown()),
   }
 }
 

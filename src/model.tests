@@ -67,6 +67,13 @@ pub data Offer is Json {
   offered_by: Int,
   as_home: Bool,
   state: OfferState,
+  title: Text? = none,
+  description: Text? = none,
+}
+
+// Every task has the same words, which an offer only shows while it waits.
+pub fn Offer.as_shown(self) -> Offer {
+  if @state == :waiting { Offer { ..self, title: "t", description: "" } } else { self }
 }
 
 // Each kind of id counts up from 1, as it does in a new database.

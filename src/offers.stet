@@ -17,8 +17,9 @@ pub fn add_routes(edit router: http.Router<Credential>) {
   router.query("GET /boards/:board/offers", list_offers_to_board)
 }
 
-// The title and the description are copies, so the offered board doesn't see later edits.
-data Offer is Json, Row {
+// The title and the description are copies, so the offered board doesn't see later edits. They may
+// have been erased from the task since, so this can't be a reply.
+data Offer is Row {
   id: Id<Offers>,
   task_id: Id<Tasks>,
   board_id: Id<Boards>,
@@ -29,9 +30,43 @@ data Offer is Json, Row {
   description: Text,
 }
 
+// An offer as every reply shows it.
+type OfferView {
+  id: Id<Offers>,
+  task_id: Id<Tasks>,
+  board_id: Id<Boards>,
+  offered_by: Id<Accounts>,
+  as_home: Bool,
+  state: OfferState,
+  title: Text?,
+  description: Text?,
+}
+  claim @state is :waiting or (@title is none and @description is none)
+
+OfferView is Json
+OfferView is row_ids.Searchable
+
+fn Offer.view(self) -> OfferView {
+  claim result.state == @state
+  claim if @state is :waiting {
+    result.title == @title and result.description == @description
+  }
+
+  OfferView {
+    id: @id,
+    task_id: @task_id,
+    board_id: @board_id,
+    offered_by: @offered_by,
+    as_home: @as_home,
+    state: @state,
+    title: @title,
+    description: @description,
+  }
+}
+
 data NewOffer is Json { board_id: Id<Boards>, as_home: Bool = false }
 
-fn make_offer(viewer: Viewer, edit tx: Tx, new: NewOffer) -> Created<Offer> {
+fn make_offer(viewer: Viewer, edit tx: Tx, new: NewOffer) -> Created<OfferView> {
   claim if succeeds and new.as_home { Viewer.belongs_to_home(viewer, _) returned true }
 
   if new.as_home and not viewer.belongs_to_home(edit tx) {
@@ -55,18 +90,24 @@ fn make_offer(viewer: Viewer, edit tx: Tx, new: NewOffer) -> Created<Offer> {
 
   offers = viewer.task().offers()
   tx.execute("delete from {offers} where board_id = {board.id}")  // Any that's there has ended.
-  Created(row.required(tx.execute_one<Offer>("""
+  made = tx.execute_one<Offer>("""
     insert into {offers} (task_id, board_id, offered_by, as_home, title, description)
     values (
       {task.id}, {board.id}, {viewer.account_id}, {new.as_home}, {task.title}, {task.description})
     returning *
-    """)))
+    """)
+  Created(row.required(made).view())
 }
 
-fn list_offers_of_task(viewer: Viewer, edit tx: Tx, paging: Paging) -> Page<Offer> {
-  tx.page<Offer>(viewer.task().offers(), "id", paging.page())
+fn list_offers_of_task(viewer: Viewer, edit tx: Tx, paging: Paging) -> Page<OfferView> {
+  list(edit tx, viewer.task().offers().read_only(), paging)
 }
 
-fn list_offers_to_board(member: Member, edit tx: Tx, paging: Paging) -> Page<Offer> {
-  tx.page<Offer>(member.waiting_offers(), "id", paging.page())
+fn list_offers_to_board(member: Member, edit tx: Tx, paging: Paging) -> Page<OfferView> {
+  list(edit tx, member.waiting_offers(), paging)
+}
+
+fn list(edit tx: Tx, offers: sql.Rows<Offers>, paging: Paging) -> Page<OfferView> {
+  page = tx.page<Offer>(offers, "id", paging.page())
+  Page { items: page.items.map(offer => offer.view()), next: page.next }
 }
