@@ -21,6 +21,7 @@
 15. After a recall, no earlier offer can be accepted.
 16. A name that's shown on a card belongs to the board or the column whose id is beside it.
 17. A lost home never passes to a board that the person making the change isn't on, while the task is on one of theirs.
+18. An offer that has ended shows none of the task's words.
 
 ## Other rules
 - Removing a column does to its cards what deleting a board does. To keep them all, combine the column with another.
@@ -32,7 +33,8 @@
 - A recall only removes cards, drops the assignees who no longer see the task, and lapses its waiting offers. With no card to remove, it still gets 200 and lapses them.
 - A board takes no offers until its admins say so. `GET /boards` shows `takes_offers` too. Switching it off leaves earlier offers alone, and a `PATCH` with neither field changes nothing.
 - An offer is refused, in this order, with 403 for `as_home` from outside the home; 404 if the board takes no offers, as if it didn't exist, even for its members; 409 `already_on_board` if it has the task, or with `as_home` is its home; 409 `already_offered` while one of that task to that board waits; and 409 `quota`.
-- An offer shows the title and description as they were when it was made. Its state changes once at most. An ended one stays in the task's list until the next to that board replaces it, and its id then gets 404.
+- An offer's state changes once at most. An ended one stays in the task's list until the next to that board replaces it, and its id then gets 404. No reply reads its title and description, but the database keeps them until it's replaced or deleted.
+- A retry under an idempotency key of the request that made an offer repeats its first reply, with the words, even once the offer has ended.
 - Someone who answers an offer from only its other side gets 403, and from neither 404, whatever they send. A maker who no longer sees the task is on neither, unless they belong to the offered board. Someone on both sides may give any answer, even to their own offer.
 - An ended offer gets 409 `offer_ended`, but an accept whose body can't be read gets 400 first.
 - A refused accept has sharing's refusals. So `wrong_column` tells the offered board whether the task is finished, and `quota` may tell it that the task is on 20 boards. Rule 14 allows those, since an accept that worked would show them more.

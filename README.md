@@ -86,7 +86,9 @@ A task's `cards` each have a `board_id` and a `column_id`. **The names beside th
 
 When you take a task off its home, by removing its card, its column or the board, the home passes to whichever of your own boards has had the task longest. **If it's on none of yours, the home passes to whichever board has had it longest,** even that of someone you've removed, who can then delete it everywhere. So recall the task first, keeping only the boards that you trust.
 
-An offer shows its `id`, `task_id`, `board_id`, `offered_by`, `as_home` and `state`, and the task's `title` and `description` as they were when it was made. It's `waiting` until it's `accepted`, `declined`, `withdrawn` or `lapsed`. It lapses if its maker loses the task, or with `as_home` its home, if the board gets what was offered some other way, or if the task is recalled. **Offering a home gives away the right to recall or delete the task,** and the new home may recall it from the old one.
+An offer shows its `id`, `task_id`, `board_id`, `offered_by`, `as_home` and `state`. It's `waiting` until it's `accepted`, `declined`, `withdrawn` or `lapsed`. It lapses if its maker loses the task, or with `as_home` its home, if the board gets what was offered some other way, or if the task is recalled. **Offering a home gives away the right to recall or delete the task,** and the new home may recall it from the old one.
+
+While an offer waits, it also shows the task's `title` and `description` as they were when it was made. Once it has ended, they're left out. **So if you erase something from a task, withdraw its waiting offers too.**
 
 A list has up to 200 `items`, or fewer with `?limit=`. If there are more, pass its `next` as `?after=`. A refusal has an `error`, and often a `code`. What you may not see gets 404. A change that's sent again within a day, with the same `idempotency-key` header, is only made once. Issuing a token is the exception. NOTES.md has the quotas and the finer rules.
 
@@ -105,6 +107,7 @@ Changes run one at a time, across all boards. That allowed about 400 a second on
 - Only a member of a task's home deletes it, recalls it or offers its home.
 - Only a member of the offered board accepts or declines an offer, and only a viewer of the task withdraws one.
 - An accept marks the offer accepted before it adds a card or moves a home, and only does those for that task and the offered board. It moves the home if that was offered, and only then. That it does add the card is only tested.
+- An offer that has ended is shown without a title or a description, and a waiting one with those that it stored. A retry under an idempotency key repeats its first reply instead.
 - Sharing a task, accepting a home, removing a member, and deleting a board or a column each lapse stale offers. The first three do so after making their change. For the deletions that's only tested, as is lapsing when a single card is removed.
 
 **These proofs leave out two things, which are only tested:**
@@ -121,11 +124,11 @@ Changes run one at a time, across all boards. That allowed about 400 a second on
 - Account 1 has no stored token.
 - A task has at most one offer to each board, and an offer that has ended never changes.
 
-**Only tested:** who may see and change what, apart from the above; where new, finished and reopened cards land; which offers are stale; what an offer shows; the names on a card, and who is shown them; each person's list; the quotas; and that a change is made wholly and once.
+**Only tested:** who may see and change what, apart from the above; where new, finished and reopened cards land; which offers are stale; what else an offer shows; the names on a card, and who is shown them; each person's list; the quotas; and that a change is made wholly and once.
 
 | Test | What it tries |
 |-|-|
-| src/main.tests | Four people with different boards and roles send 3,025 random requests. After each, its status and every board and list have to match a plain model. That includes the names on cards, but no other names or titles |
+| src/main.tests | Four people with different boards and roles send 3,025 random requests. After each, its status and every board and list have to match a plain model. That includes the names on cards and the words of offers, but no other names or titles |
 | src/races.tests | Two people change the same tasks at once, and it has to end as the model does in one order or the other |
 | src/faults.tests | Crashes and lost messages while deleting a board or a task, recalling a task, accepting an offer, removing a column or a member, and combining columns. It samples the possible faults |
 | src/task_view.tests | A task's viewer is sent the same bytes whatever its other boards and their columns are called, apart from a name in the directory, and whatever else is on them. NOTES.md says what they do learn. Timing isn't compared |

@@ -28,6 +28,8 @@
 //   to call lapsing.stet, whose statements main.tests compares with a model.
 // - An offer shows either side more of the other. It holds copies of the task's words, a Recipient
 //   only reaches the task by accepting, and offers.tests compares the replies in two worlds.
+// - An offer that has ended shows the task's words. A stored offer isn't JSON, and no OfferView has
+//   them, which is proved.
 // - A change is made under a token that has been replaced. Each is proved to confirm its token once
 //   it has the lock, and accounts.tests tries that.
 // - Anything but ADMIN_TOKEN signs in as account 1. The check admin_has_no_token refuses to store

@@ -52,6 +52,7 @@ fn Offer.view(self) -> OfferView {
     result.title == @title and result.description == @description
   }
 
+  is_waiting = @state is :waiting
   OfferView {
     id: @id,
     task_id: @task_id,
@@ -59,8 +60,8 @@ fn Offer.view(self) -> OfferView {
     offered_by: @offered_by,
     as_home: @as_home,
     state: @state,
-    title: @title,
-    description: @description,
+    title: if is_waiting { @title } else { none },
+    description: if is_waiting { @description } else { none },
   }
 }
 
