@@ -5,9 +5,11 @@ import json
 import os
 import subprocess
 import time
+from concurrent.futures import ThreadPoolExecutor, wait
 
 ADMIN_TOKEN = "the-admin-token-for-scripts"
 PORT = int(os.environ["PORT"])
+TABLES = ("account", "board", "membership", "board_column", "task", "card", "assignee", "offer")
 
 
 def call(token, method, path, body=None, port=PORT):
@@ -52,3 +54,38 @@ def add_person(name):
 def sql(statements):
     command = ["psql", os.environ["DATABASE_URL"], "-XAtq", "-v", "ON_ERROR_STOP=1", "-c", statements]
     return subprocess.run(command, check=True, stdout=subprocess.PIPE, text=True).stdout.strip()
+
+
+def load(statements):
+    """Like `sql`, but skips the rules that span rows, which take most of the time to add many."""
+    sql("".join(f"alter table {table} disable trigger user;" for table in TABLES))
+    sql(statements)
+    sql("".join(f"alter table {table} enable trigger user;" for table in TABLES))
+
+
+def count(rows):
+    return int(sql(f"select count(*) from {rows}"))
+
+
+def freeze_statistics():
+    """Has Postgres look at the tables now, and not again.
+
+    Left alone, it looks once a tenth of a table has changed, which a large one can take months to do.
+    """
+    for table in TABLES:
+        sql(f"alter table {table} set (autovacuum_enabled = false)")
+        sql(f"vacuum analyze {table}")
+
+
+def expect_no_stall(token, path, bystander):
+    """Deletes something within 10 s, and doesn't fail a change that's sent a second into that."""
+    with ThreadPoolExecutor(1) as pool:
+        started = time.monotonic()
+        deletion = pool.submit(call, token, "DELETE", path)
+        wait([deletion], timeout=1)
+        other_status, _ = call(bystander, "POST", "/boards", {"name": "other"})
+        status, _ = deletion.result()
+        took = time.monotonic() - started
+
+    print(f"{took:6.2f} s  {status} DELETE {path}, and {other_status} for the bystander", flush=True)
+    assert (status, other_status) == (204, 201) and took < 10
