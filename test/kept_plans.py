@@ -4,10 +4,9 @@
 Once a connection has run a statement a few times, Postgres may keep one plan for it, which takes
 each list to have ten items. Whether it does varies from run to run, so this tells it to.
 """
-import os
 import time
 
-from service import add_person, call, running, sql
+from service import add_person, call, database_url, running, sql
 
 # Ann is account 2. Boards 1 to 4 share 10,000 tasks, and boards 5 to 8 share another 10,000. Board
 # b's columns are 1000 * b + 1 and so on, and its third is the finished one.
@@ -39,9 +38,7 @@ with running():
     sql("analyze")
     with_new_plans = finish_and_delete(1)
 
-url = os.environ["DATABASE_URL"]
-option = "options=-c%20plan_cache_mode%3Dforce_generic_plan"
-with running(DATABASE_URL=f"{url}{'&' if '?' in url else '?'}{option}"):
+with running(DATABASE_URL=database_url(options="-c plan_cache_mode=force_generic_plan")):
     with_kept_plans = finish_and_delete(5)
 
 print(f"{with_new_plans:.2f} s with new plans, and {with_kept_plans:.2f} s with kept ones")

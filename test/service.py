@@ -6,6 +6,7 @@ import os
 import subprocess
 import time
 from concurrent.futures import ThreadPoolExecutor, wait
+from urllib.parse import quote, urlencode
 
 ADMIN_TOKEN = "the-admin-token-for-scripts"
 PORT = int(os.environ["PORT"])
@@ -49,6 +50,11 @@ def add_person(name):
     _, account = call(ADMIN_TOKEN, "POST", "/accounts", {"name": name, "role": "member"})
     _, issued = call(ADMIN_TOKEN, "POST", f"/accounts/{account['id']}/token")
     return account["id"], issued["token"]
+
+
+def database_url(**options):
+    url = os.environ["DATABASE_URL"]
+    return f"{url}{'&' if '?' in url else '?'}{urlencode(options, quote_via=quote)}"
 
 
 def sql(statements):
