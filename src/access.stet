@@ -1,5 +1,12 @@
 // Who is calling, and which rows they may reach. A statement takes each table from one of these
 // functions, already narrowed to the caller's rows, so a handler can't forget to do that.
+//
+// Lookups: a change starts from the tasks or the board that it's about, and finds each row of
+// another table by its key. It never starts from a person, who may have any number of boards and
+// tasks. Postgres picks the order of a join by statistics, which may be old or may not fit that
+// person, and it turns `in` and `exists` into joins too. So each such subquery ends with
+// `offset 0`, which stops that, and has `=` for each column of the key, since it may not use the
+// index for an `any`.
 
 import error
 import json { Json }
@@ -309,9 +316,11 @@ pub check SeenTasks { account_id: Id<Accounts>, pub ids: Batch }
 
 fn sees_all(edit tx: Tx, account: Id<Accounts>, ids: Batch) -> Bool {
   seen = tx.one<Int>("""
-    select count(distinct card.task_id)
-    from {Cards.rows()} join {Memberships.rows()} on membership.board_id = card.board_id
-    where card.task_id = any({ids}) and membership.account_id = {account}
+    select count(*) from {Tasks.rows()} where id = any({ids}) and exists (
+      select 1 from {Cards.rows()} where card.task_id = task.id and exists (
+        select 1 from {Memberships.rows()}
+        where membership.board_id = card.board_id and membership.account_id = {account} offset 0)
+      offset 0)
     """)
   row.required(seen) == ids.size
 }
@@ -332,6 +341,9 @@ pub fn Member.see(self, edit tx: Tx, take ids: Batch) -> SeenTasks {
 
 // Like `see`, for any number of tasks.
 pub fn Member.see_in_batches(self, edit tx: Tx, ids: [Id<Tasks>]) -> List<SeenTasks> {
+  // Postgres may otherwise compile a statement for each batch, which takes longer than running it.
+  tx.execute("set local jit = off")
+
   var batches = List<SeenTasks>()
   for batch in ids.chunks(batch_size) { batches.push(@see(edit tx, copy batch)) }
   batches
@@ -498,21 +510,22 @@ pub fn SeenTasks.assignees(self) -> sql.Writable<Assignees, sql.Everyone> {
 }
 
 // The assignees who are on none of their task's boards.
-//
-// The second subquery looks up one person on one board. As a join, it would let Postgres first list
-// every member of every board for each task, which can be 200 million rows.
 pub fn SeenTasks.assignees_without_access(self) -> sql.Writable<Assignees, sql.Everyone> {
   @assignees().where("""
     not exists (
-      select 1 from {@cards()} where card.task_id = assignee.task_id and exists (
+      select 1 from {Cards.rows()} where card.task_id = assignee.task_id and exists (
         select 1 from {Memberships.rows()}
-        where membership.board_id = card.board_id and membership.account_id = assignee.account_id))
+        where membership.board_id = card.board_id and membership.account_id = assignee.account_id
+        offset 0)
+      offset 0)
     """)
 }
 
 pub fn Member.cards_assigned_to(self, account: Id<Accounts>) -> sql.Rows<Cards> {
   theirs = Assignees.rows().where("account_id = {account}")
-  @cards().where("task_id in (select assignee.task_id from {theirs})").read_only()
+  @cards()
+    .where("exists (select 1 from {theirs} where assignee.task_id = card.task_id offset 0)")
+    .read_only()
 }
 
 pub fn tasks_assigned_to(caller: Colleague) -> sql.Rows<Tasks> {
@@ -548,10 +561,7 @@ pub fn SeenTasks.waiting_offers(self) -> sql.Writable<Offers, sql.Everyone> {
 
 // The waiting offers that should lapse. `holders` are the boards that have what's offered: the
 // task's home, or else all of its boards. The maker has to belong to one, and the offered board
-// mustn't be one.
-//
-// They're an array so that Postgres looks the maker up on just those. As a join, it could go
-// through all of the maker's boards for each offer. `offset 0` has it build the array only once.
+// mustn't be one. The first `offset 0` has Postgres build that array only once for each offer.
 pub fn SeenTasks.stale_offers(self) -> sql.Writable<Offers, sql.Everyone> {
   @waiting_offers().where("""
     exists (
@@ -560,14 +570,18 @@ pub fn SeenTasks.stale_offers(self) -> sql.Writable<Offers, sql.Everyone> {
         else array(select card.board_id from {Cards.rows()} where card.task_id = offer.task_id)
         end as ids offset 0) holders
       where offer.board_id = any(holders.ids) or not exists (
-        select 1 from {Memberships.rows()}
-        where membership.account_id = offer.offered_by and membership.board_id = any(holders.ids)))
+        select 1 from unnest(holders.ids) holder (id) where exists (
+          select 1 from {Memberships.rows()}
+          where membership.board_id = holder.id and membership.account_id = offer.offered_by
+          offset 0)))
     """)
 }
 
 pub fn Member.cards_offered_by(self, account: Id<Accounts>) -> sql.Rows<Cards> {
   theirs = Offers.rows().where("offered_by = {account} and state = 'waiting'")
-  @cards().where("task_id in (select offer.task_id from {theirs})").read_only()
+  @cards()
+    .where("exists (select 1 from {theirs} where offer.task_id = card.task_id offset 0)")
+    .read_only()
 }
 
 fn offers_waiting_at(board: Id<Boards>) -> sql.Rows<Offers> {

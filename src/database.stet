@@ -218,5 +218,75 @@ pub Migrations is db.Schema {
         """,
     ).block_rollback(),
     db_rules.on_update("offer_ends_once", "offer", "old.state = 'waiting'"),
+    // The same rule as assignee_sees_task, in lookups alone (see "Lookups" in access.stet).
+    // db_rules joins a rule's tables to find the rows that a write affects, however the rule is
+    // worded. The lock has two writers check in turn, even if one isn't this program.
+    db.step(
+      "look_up_assignees_access",
+      """
+        create view assignee_without_access as
+          select task_id, account_id from assignee where not exists (
+            select 1 from card where card.task_id = assignee.task_id and exists (
+              select 1 from membership
+              where board_id = card.board_id and account_id = assignee.account_id offset 0)
+            offset 0);
+
+        create function check_assignees_access() returns trigger language plpgsql as $$
+        declare
+          broken bigint;
+        begin
+          perform pg_advisory_xact_lock('assignee'::regclass::bigint);
+          if tg_table_name = 'assignee' then
+            select count(*) into broken from assignee_without_access
+            where task_id = new.task_id and account_id = new.account_id;
+          elsif tg_table_name = 'card' then
+            select count(*) into broken from assignee_without_access where task_id = old.task_id;
+          -- A deleted board has no cards, and looking would pass over the dead ones for each member.
+          elsif exists (select 1 from board where id = old.board_id) then
+            select count(*) into broken from card where board_id = old.board_id and exists (
+              select 1 from assignee_without_access
+              where task_id = card.task_id and account_id = old.account_id offset 0);
+          end if;
+          if broken > 0 then
+            raise using errcode = '23R01', constraint = 'assignee_sees_task';
+          end if;
+          return null;
+        end $$;
+
+        create constraint trigger assignee_sees_task
+          after insert or update of task_id, account_id on assignee
+          initially deferred for each row execute function check_assignees_access();
+        create constraint trigger assignee_sees_task
+          after delete or update of task_id, board_id on card
+          initially deferred for each row execute function check_assignees_access();
+        create constraint trigger assignee_sees_task
+          after delete or update of board_id, account_id on membership
+          initially deferred for each row execute function check_assignees_access()
+        """,
+    ),
+    db_rules.drop("assignee_sees_task"),
+    // The check of dropped assignees again, since Postgres turned its subqueries back into joins.
+    db.step(
+      "only_look_up_dropped_assignees",
+      """
+        create or replace function keep_assignees_with_access() returns trigger
+        language plpgsql as $$
+        declare
+          is_broken boolean;
+        begin
+          execute '
+            select count(*) > 0 from dropped where not is_unassigned and exists (
+              select 1 from card where card.task_id = dropped.task_id and exists (
+                select 1 from membership
+                where board_id = card.board_id and account_id = dropped.account_id offset 0)
+              offset 0)'
+            into is_broken;
+          if is_broken then
+            raise using errcode = '23R01', constraint = 'assignee_with_access_stays';
+          end if;
+          return null;
+        end $$
+        """,
+    ),
   ]
 }

@@ -52,6 +52,10 @@ test "the database refuses each write that would break a rule" {
       .contains("assignee_sees_task")
     expect refusal("delete from card where board_id = 2").contains("assignee_sees_task")
     expect refusal("delete from membership where role = 'member'").contains("assignee_sees_task")
+    expect refusal("update assignee set task_id = 2").contains("assignee_sees_task")
+    expect refusal("update card set task_id = 2 where board_id = 2").contains("assignee_sees_task")
+    expect refusal("update membership set account_id = 1 where role = 'member'")
+      .contains("assignee_sees_task")
     expect refusal("delete from assignee").contains("assignee_with_access_stays")
     expect refusal("update membership set role = 'member'").contains("needs an admin")
 
@@ -60,13 +64,14 @@ test "the database refuses each write that would break a rule" {
   })
 }
 
-test "dropping an assignee who has access is reported as the server's fault" {
+test "breaking a rule about assignees is reported as the server's fault" {
   with_server(() => {
     ann = person("ann")
     board = new_board(ann, "Europe")
     assign(board.add("a", board.to_do), [ann])
     with db.Pool = db.new_pool(), db.Db = test_db.of_scene() {
       expect db.execute("delete from assignee") fails error.Error { status: 500, .. }
+      expect db.execute("update assignee set account_id = 1") fails error.Error { status: 500, .. }
     }
   })
 }
@@ -78,5 +83,21 @@ test "the database refuses to change an offer that has ended" {
     for state in ["waiting", "accepted"] {
       expect refusal("update offer set state = {state}").contains("offer_ends_once")
     }
+  })
+}
+
+test "the database refuses to delete the only board that lets an assignee see their task" {
+  with_server(() => {
+    (ann, bo) = (person("ann"), person("bo"))
+    (europe, asia) = (new_board(ann, "Europe"), new_board(ann, "Asia"))
+    task = europe.add("shared", europe.to_do)
+    asia.share(task, asia.to_do)
+    asia.admit(bo)
+    assign(task, [bo])
+
+    expect refusal("""
+      with removed as (delete from card where board_id = 2) delete from board where id = 2
+      """)
+      .contains("assignee_sees_task")
   })
 }

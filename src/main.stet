@@ -12,7 +12,7 @@
 //   it leaves are proved to be just the others, and recall.tests tries the statement.
 // - Someone outside a task's home recalls it. That takes a HomeMember, whose check is proved.
 // - Combining columns loses or reorders cards. The order and its positions are proved not to.
-// - An assignee can't see their task. The rule assignee_sees_task refuses that.
+// - An assignee can't see their task. The triggers assignee_sees_task refuse that.
 // - An assignee who still sees their task is dropped. The trigger assignee_with_access_stays
 //   refuses that.
 // - Someone's list misses or repeats a task. main.tests compares it with a model.
@@ -34,8 +34,9 @@
 //   it has the lock, and accounts.tests tries that.
 // - Anything but ADMIN_TOKEN signs in as account 1. The check admin_has_no_token refuses to store
 //   a token for it.
-// - One change holds up the rest for minutes. A statement takes one Batch of tasks at most, and the
-//   scripts in test/ time the heaviest requests.
+// - One change holds up the rest for minutes. A statement takes one Batch of tasks at most, and
+//   looks other rows up by their keys. The scripts in test/ time the heaviest requests, and count
+//   the rows that they read.
 // - A change is half made, or two overlap. Each is one transaction, and is proved to take the one
 //   lock. faults.tests and races.tests try that.
 

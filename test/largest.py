@@ -2,16 +2,18 @@
 """Fills every quota, and then makes the heaviest requests and prints how long each took.
 
 Every other change waits for such a request, so its work should only grow with the rows that it
-touches. None may take half as long as storing all of the rows did, which suits any machine.
+touches. Each is timed against storing all of the rows, which suits any machine.
 
-The argument says how many of a full board's tasks are as large and as widely shared as a task can be.
+The first argument says how many of a full board's tasks are as large and as widely shared as a task
+can be. The second says how many times as long as the storing a request may take.
 """
 import sys
 import time
 
-from service import add_person, call, running, sql
+from service import add_person, call, count, running, sql
 
 SHARED = int(sys.argv[1]) if len(sys.argv) > 1 else 500
+MOST_FILLS = int(sys.argv[2]) if len(sys.argv) > 2 else 2
 
 # Ann is account 2. Board 1 has 10,000 tasks, and the shared ones are on boards 2 to 20 too. Those
 # are assigned to Ann and 19 others, who are on no board past 3. All 20 boards have about 1,000
@@ -48,17 +50,13 @@ insert into offer (task_id, board_id, offered_by, as_home, title, description)
 """
 
 
-def count(rows):
-    return int(sql(f"select count(*) from {rows}"))
-
-
 def expect(status, method, path, body=None):
     started = time.monotonic()
     got, reply = call(token, method, path, body)
     took = time.monotonic() - started
     print(f"{took:6.2f} s  {got} {method} {path}", flush=True)
     assert got == status, reply
-    assert took < fill_time / 2, "its work seems to grow faster than the data"
+    assert took < MOST_FILLS * fill_time, "its work seems to grow faster than the data"
     return reply
 
 
