@@ -22,10 +22,11 @@
 16. A name that's shown on a card belongs to the board or the column whose id is beside it.
 17. A lost home never passes to a board that the person making the change isn't on, while the task is on one of theirs.
 18. An offer that has ended shows none of the task's words.
+19. Emptying a column discards only the tasks that are on no other board, and takes no card from any other column.
 
 ## Other rules
 - Removing a column does to its cards what deleting a board does. To keep them all, combine the column with another.
-- An open column may be combined into the finished one, which finishes those tasks on every board. The finished column can't be combined into another, or removed.
+- An open column may be combined into the finished one, which finishes those tasks on every board. The finished column can't be combined into another, or removed, but any column can be emptied.
 - A task's home starts as the board that it was made on, and moves to a board that accepts it `as_home`. However it loses its home card, the home passes to the board that has had it longest, of the remaining ones that the person making the change belongs to, or of all that remain if they belong to none. Their role there doesn't matter. A board that gets a task again counts as the newest to have it.
 - Anyone who sees a task may add it to a board of theirs, even after a recall. Removing a member takes no card off any board, so they keep such a task until it's recalled. Theirs can still become its home, if whoever takes it off its home belongs to theirs too, or to none of its other boards.
 - Any member of a task's home may recall it, even from boards that they don't belong to. Any other viewer gets 403, and anyone else 404, whatever boards they list.
@@ -57,6 +58,7 @@
 - Finishing a finished task, or reopening an open one, moves nothing.
 - An assignee who was dropped isn't assigned again if they regain access.
 - If a card is added or moved between two pages of a column, the reader may miss that card, or see it or another one twice. They miss no other.
+- Emptying a column that has no cards gets 204. So does a retry under its idempotency key, which leaves any card that has come since.
 - Someone who repeats a request that deleted a board or a task, or by which they left a board, gets 409 with the code `already_done` under its idempotency key, and 404 without one.
 - Someone who has lost a task may repeat, under its idempotency key, the request that made, shared, accepted or moved it on a board of theirs. That changes nothing, and shows the task only as the first reply did.
 - A name has 1 to 100 characters, a title 1 to 200, and a description up to 5,000.

@@ -64,6 +64,7 @@ A *card* is a task's place on one board. A task's *viewers* are the members of a
 | `POST /boards/:board/columns/:column/combine` | `into` | Admin | Puts its cards after another column's, and removes it |
 | `DELETE /boards/:board/columns/:column` | | Admin | Deletes it, and its tasks that are on no other board |
 | `GET /boards/:board/columns/:column/cards` | | Member | Lists its tasks in order |
+| `DELETE /boards/:board/columns/:column/cards` | | Admin | Empties it, even if it's the finished one. That does to its tasks what deleting it would, and makes room on a full board |
 | `POST /boards/:board/tasks` | `title`, `description?`, `column_id?` | Member | Adds a task |
 | `POST /boards/:board/cards` | `task_id`, `column_id?` | Member and viewer | Shares a task with this board |
 | `POST /boards/:board/cards/:task/move` | `column_id`, `before?` | Member | Puts it ahead of another task, or last. This may finish or reopen it |
@@ -84,7 +85,7 @@ A *card* is a task's place on one board. A task's *viewers* are the members of a
 
 A task's `cards` each have a `board_id` and a `column_id`. **The names beside them are for that board's members.** Any other viewer gets no `column_name`, and only gets `board_name` if the board is in the directory, so a client has to fall back on the id.
 
-When you take a task off its home, by removing its card, its column or the board, the home passes to whichever of your own boards has had the task longest. **If it's on none of yours, the home passes to whichever board has had it longest,** even that of someone you've removed, who can then delete it everywhere. So recall the task first, keeping only the boards that you trust.
+When you take a task off its home, by removing its card, emptying or deleting its column, or deleting the board, the home passes to whichever of your own boards has had the task longest. **If it's on none of yours, the home passes to whichever board has had it longest,** even that of someone you've removed, who can then delete it everywhere. So recall the task first, keeping only the boards that you trust.
 
 An offer shows its `id`, `task_id`, `board_id`, `offered_by`, `as_home` and `state`. It's `waiting` until it's `accepted`, `declined`, `withdrawn` or `lapsed`. It lapses if its maker loses the task, or with `as_home` its home, if the board gets what was offered some other way, or if the task is recalled. **Offering a home gives away the right to recall or delete the task,** and the new home may recall it from the old one.
 
@@ -100,7 +101,7 @@ Changes run one at a time, across all boards. That allowed about 400 a second on
 - A move puts the card or column where it was asked for, once, and keeps the order of the rest.
 - A combined column is only removed once another has the cards from both, in the order that they had. That it's the column you chose is only tested.
 - The saved positions give that order, with no ties. A move gives no other card a lower position, so none of those slips behind a reader's next page.
-- Of the tasks that deleting a board or a column takes off it, exactly those that are on no other board are discarded. Any other that loses its home goes to the oldest of its boards that the caller belongs to, or else to the oldest of all. Which tasks are taken off, and finding which of their boards are the caller's, are only tested.
+- Of the tasks that deleting a board, or deleting or emptying a column, takes off that board, exactly those that are on no other board are discarded. Any other that loses its home goes to the oldest of its boards that the caller belongs to, or else to the oldest of all. Which tasks are taken off, and finding which of their boards are the caller's, are only tested.
 - A recall takes the task off exactly those boards that are neither its home nor kept, and then drops the assignees who lost access. It lapses all of the task's waiting offers. It fails if the task isn't on a kept board.
 - Before a change writes to an account, or reaches a board or anything on one, it takes the one lock that all changes share, and then checks its token again.
 - Only a caller with the admin role passes the check for a board's admins, or removes someone else from it.
@@ -108,7 +109,7 @@ Changes run one at a time, across all boards. That allowed about 400 a second on
 - Only a member of the offered board accepts or declines an offer, and only a viewer of the task withdraws one.
 - An accept marks the offer accepted before it adds a card or moves a home, and only does those for that task and the offered board. It moves the home if that was offered, and only then. That it does add the card is only tested.
 - An offer that has ended is shown without a title or a description, and a waiting one with those that it stored. A retry under an idempotency key repeats its first reply instead.
-- Sharing a task, accepting a home, removing a member, and deleting a board or a column each lapse stale offers. The first three do so after making their change. For the deletions that's only tested, as is lapsing when a single card is removed.
+- Sharing a task, accepting a home, removing a member, deleting a board or a column, and emptying a column each lapse stale offers. The first three do so after making their change. For the rest that's only tested, as is lapsing when a single card is removed.
 
 **These proofs leave out two things, which are only tested:**
 - **Working out who the caller is.** That's checking their token, and finding their role on a board, whether they see a task, and whether they belong to its home. A slip that made every member an admin would leave every proof standing.
@@ -128,9 +129,9 @@ Changes run one at a time, across all boards. That allowed about 400 a second on
 
 | Test | What it tries |
 |-|-|
-| src/main.tests | Four people with different boards and roles send 3,025 random requests. After each, its status and every board and list have to match a plain model. That includes the names on cards and the words of offers, but no other names or titles |
+| src/main.tests | Four people with different boards and roles send 3,575 random requests. After each, its status and every board and list have to match a plain model. That includes the names on cards and the words of offers, but no other names or titles |
 | src/races.tests | Two people change the same tasks at once, and it has to end as the model does in one order or the other |
-| src/faults.tests | Crashes and lost messages while deleting a board or a task, recalling a task, accepting an offer, removing a column or a member, and combining columns. It samples the possible faults |
+| src/faults.tests | Crashes and lost messages while deleting a board or a task, recalling a task, accepting an offer, removing a column or a member, and emptying or combining columns. It samples the possible faults |
 | src/task_view.tests | A task's viewer is sent the same bytes whatever its other boards and their columns are called, apart from a name in the directory, and whatever else is on them. NOTES.md says what they do learn. Timing isn't compared |
 | src/offers.tests | An offered board is sent the same bytes whatever has since been done to the task, unless it tries to accept or the offer ends. Before it's accepted, the task's viewers are too, whatever that board's columns, members and tasks, and whoever declined |
 | src/card_names.tests | The names on cards after renames, moves and retries, on other people's boards, and as the reader is removed from one |

@@ -43,6 +43,11 @@ test "whatever fails, a column is removed wholly or not at all" {
   expect_all_or_nothing(europe.ask(ann, :remove_column(europe.doing)))
 }
 
+test "whatever fails, a column is emptied wholly or not at all" {
+  set_time_limit(10m)
+  expect_all_or_nothing(europe.ask(ann, :empty_column(europe.doing)))
+}
+
 test "whatever fails, two columns are combined wholly or not at all" {
   set_time_limit(10m)
   expect_all_or_nothing(europe.ask(ann, :combine(europe.doing, each(europe.to_do, europe.done))))

@@ -63,6 +63,8 @@ pub fn TestBoard.take_offers(self, is_on: Bool = true) {
 
 pub fn TestBoard.column_path(self, column: Int) -> Text { "{@path}/columns/{column}" }
 
+pub fn TestBoard.cards_path(self, column: Int) -> Text { "{@column_path(column)}/cards" }
+
 pub fn TestBoard.column_names(self) -> List<Text> { texts(@admin.get(@path), "columns", "name") }
 
 // Adds a task, and returns its id.

@@ -11,7 +11,12 @@ test "someone who was removed from a task's home doesn't get it when that's lost
     expect ann.delete(europe.member_path(bo)).status() == 204
     asia.share(task, asia.to_do)
 
-    removed = each(europe.path, europe.column_path(europe.to_do), "{europe.path}/cards/{task}")
+    removed = each(
+      europe.path,
+      europe.column_path(europe.to_do),
+      europe.cards_path(europe.to_do),
+      "{europe.path}/cards/{task}",
+    )
     expect ann.delete(removed).status() == 204
     expect asia.home_of(task) == asia.id
     expect recall(bo, task, keep: []).status() == 403 and bo.delete("/tasks/{task}").status() == 403

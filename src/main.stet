@@ -6,6 +6,8 @@
 // - A task is finished on only some boards. Foreign keys tie each card to its task and its column.
 // - A task that's on another board is discarded, or is left with no home. homes.plan is proved not
 //   to do that, and foreign keys tie a task to its cards and its home.
+// - Emptying a column takes a card from another. It's proved to take off just the tasks that it
+//   found there, as a deletion does, and main.tests compares every board with a model.
 // - A lost home passes to someone else's board while the task is on one of the caller's. homes.plan
 //   is proved not to do that either, and every way to lose a home goes through it.
 // - A recall leaves a task on a board that wasn't kept, or takes it off its home. The boards that

@@ -7,7 +7,7 @@ import ./mirror { Mirror, people, picture_of }
 import ./model { Action, BoardAction, Model, Offer, Request, BoardRole, Task }
 
 // Steps that build are likelier than those that remove, so that boards fill up. Offers have runs of
-// their own, so that they don't crowd out the other steps.
+// their own, so that they don't crowd out the other steps, and so does emptying a column.
 table Step      | weight: Int | with_offers: Int {
   show_board    | 1           | 0
   delete_board  | 1           | 2
@@ -17,6 +17,7 @@ table Step      | weight: Int | with_offers: Int {
   move_column   | 2           | 0
   combine       | 3           | 1
   remove_column | 2           | 2
+  empty_column  | 0           | 0
   add_task      | 7           | 4
   share         | 17          | 5
   move_card     | 6           | 1
@@ -35,7 +36,7 @@ table Step      | weight: Int | with_offers: Int {
   withdraw      | 0           | 4
 }
 
-type Chooser { rng: random.Rng, has_offers: Bool }
+type Chooser { rng: random.Rng, has_offers: Bool, empties: Bool = false }
 
 fn Chooser.pick<T: Copy + Owned>(edit self, choices: [T]) -> T {
   @rng.choice(choices) else panic("there's nothing to choose from")
@@ -50,9 +51,10 @@ fn Chooser.mostly(edit self, all: [Int], suits: fn(Int) -> Bool) -> Int {
 fn Chooser.request(edit self, model: Model) -> Request {
   if model.boards().size < 3 { return Request { caller: @pick(people), action: :add_board } }
 
-  steps = Step.all.flat_map(
+  var steps = Step.all.flat_map(
     step => List.filled(if @has_offers { step.with_offers } else { step.weight }, step)
   )
+  if @empties { steps.grow_by(8, :empty_column) }
   step: Step = if model.tasks.is_empty() {
     :add_task
   } else if @has_offers and model.directory.size < 2 {
@@ -97,6 +99,7 @@ fn Chooser.action(edit self, model: Model, step: Step, caller: Int, board: Int) 
     :move_column => :on_board(board, :move_column(column, @or_none(sibling)))
     :combine => :on_board(board, :combine(column, sibling))
     :remove_column => :on_board(board, :remove_column(column))
+    :empty_column => :on_board(board, :empty_column(column))
     :add_task => :on_board(board, :add_task(@or_none(column)))
     :share => :on_board(board, :share(elsewhere, @or_none(column)))
     :move_card => :on_board(board, :move_card(here, column, @or_none(neighbor)))
@@ -149,11 +152,17 @@ fn Chooser.or_none(edit self, id: Int) -> Int? {
   if @rng.chance(0.3) { none } else { id }
 }
 
-const seeds_with_offers: List<Int> = [7, 8, 9, 10, 12]
-const seeds: List<Int> = [1, 2, 3, 4, 5, 6] + seeds_with_offers
+const seeds_with_offers: List<Int> = [7, 8, 9, 10, 12, 45]
+const seeds_that_empty: List<Int> = [39, 45]
+const seeds: List<Int> = [1, 2, 3, 4, 5, 6, 39] + seeds_with_offers
 
 fn random_requests(seed: Int) -> List<Request> {
-  var chooser = Chooser { rng: random.new(seed), has_offers: seeds_with_offers.has(seed) }
+  var chooser = Chooser {
+    rng: random.new(seed),
+    has_offers: seeds_with_offers.has(seed),
+    empties: seeds_that_empty.has(seed),
+  }
+
   var model = Model {}, requests = List<Request>()
 
   // Renames are extra, and are drawn apart, so they don't change which other requests are sent.
@@ -191,7 +200,7 @@ fn tasks_reached(model: Model, action: Action) -> List<Int> {
   match action {
     :on_task(task, _) => [task]
     :on_board(_, :share(task, _) | :move_card(task, _, _) | :remove_card(task)) => [task]
-    :on_board(_, :combine(id, _) | :remove_column(id)) =>
+    :on_board(_, :combine(id, _) | :remove_column(id) | :empty_column(id)) =>
       model.columns.filter(column => column.id == id).flat_map(column => column.cards)
     :on_board(board, :delete | :remove_member(_)) =>
       model.columns_of(board).flat_map(column => column.cards)
@@ -232,6 +241,8 @@ test "the random requests change tasks that are on boards which the caller isn't
   expect is_reached_from_outside(204, action => action is :on_board(_, :remove_member(_)))
   expect is_reached_from_outside(204, action => action is :on_board(_, :combine(_, _)))
   expect is_reached_from_outside(204, action => action is :on_board(_, :remove_column(_)))
+  expect is_reached_from_outside(204, action => action is :on_board(_, :empty_column(_)))
+  expect is_reached_from_outside(403, action => action is :on_board(_, :empty_column(_)))
   expect is_reached_from_outside(201, action => action is :on_board(_, :share(_, _)))
   expect is_reached_from_outside(200, action => action is :on_board(_, :move_card(_, _, some(_))))
   expect is_reached_from_outside(204, action => action is :on_board(_, :remove_card(_)))
@@ -325,6 +336,7 @@ fn lapses() -> List<(Action, Offer)> {
 test "the random requests lapse offers in each way" {
   found = lapses()
   expect found.any(((action, _)) => action is :on_board(_, :delete | :remove_column(_)))
+  expect found.any(((action, _)) => action is :on_board(_, :empty_column(_)))
   for as_home in [false, true] {
     actions = found.filter(((_, offer)) => offer.as_home == as_home).map(((action, _)) => action)
     expect actions.any(action => action is :on_board(_, :remove_member(_)))
@@ -392,6 +404,7 @@ test "nobody gives a lost home away while the task is on a board of theirs" {
   actions = found.filter(lost => lost.new_home != lost.boards[0]).map(lost => lost.action)
   expect actions.any(action => action is :on_board(_, :delete))
   expect actions.any(action => action is :on_board(_, :remove_column(_)))
+  expect actions.any(action => action is :on_board(_, :empty_column(_)))
   expect actions.any(action => action is :on_board(_, :remove_card(_)))
   expect found.any(lost => lost.own.is_empty() and lost.boards.size > 1)
 }

@@ -57,6 +57,7 @@ fn send_to_board(client: TestClient, path: Str, action: BoardAction) -> Reply {
       client.post("{path}/columns/{column}/move", ending(json.object(), "before", before))
     :combine(column, into) => client.post("{path}/columns/{column}/combine", field("into", into))
     :remove_column(column) => client.delete("{path}/columns/{column}")
+    :empty_column(column) => client.delete("{path}/columns/{column}/cards")
     :add_task(column) =>
       client.post("{path}/tasks", ending(json.object().put("title", "t"), "column_id", column))
     :share(task, column) =>

@@ -25,6 +25,7 @@ pub type BoardAction =
   | move_column(column: Int, before: Int?)
   | combine(column: Int, into: Int)
   | remove_column(column: Int)
+  | empty_column(column: Int)
   | add_task(column: Int?)
   | share(task: Int, column: Int?)
   | move_card(task: Int, column: Int, before: Int?)
@@ -166,7 +167,7 @@ fn BoardAction.needs_admin(self, caller: Int) -> Bool {
     :remove_member(person) => person != caller
     :delete | :rename(_) | :take_offers(_) | :set_member(_, _) => true
     :add_column | :rename_column(_, _) | :move_column(_, _) => true
-    :combine(_, _) | :remove_column(_) => true
+    :combine(_, _) | :remove_column(_) | :empty_column(_) => true
   }
 }
 
@@ -227,6 +228,10 @@ fn Model.act_on_board(edit self, caller: Int, board: Int, action: BoardAction) -
     }
     :remove_column(column) => {
       @remove_column(caller, @removable_column(board, column))
+      204
+    }
+    :empty_column(column) => {
+      for task in @column(board, column).cards { @remove_card(caller, task, board) }
       204
     }
     :add_task(column) => {

@@ -54,6 +54,16 @@ test "a board is deleted as someone else changes one of its tasks" {
   expect_to_take_turns(europe.ask(ann, :delete), other)
 }
 
+test "a column is emptied as someone else moves, shares or drops one of its tasks" {
+  set_time_limit(10m)
+  other = each(
+    on_task(on_two, bo, :finish),
+    asia.ask(di, :share(local, none)),
+    asia.ask(bo, :empty_column(asia.doing)),
+  )
+  expect_to_take_turns(europe.ask(ann, :empty_column(europe.doing)), other)
+}
+
 test "columns are combined as someone else moves or removes one of their tasks" {
   set_time_limit(10m)
   other = each(

@@ -16,6 +16,7 @@ import ./task_view { TaskView }
 pub fn add_routes(edit router: http.Router<Credential>) {
   router.change("DELETE /boards/:board", delete_board)
   router.change("DELETE /boards/:board/columns/:column", delete_column)
+  router.change("DELETE /boards/:board/columns/:column/cards", empty_column)
   router.change("DELETE /boards/:board/cards/:task", remove_card)
   router.change("DELETE /tasks/:task", delete_task)
   router.change("POST /tasks/:task/recall", recall_task)
@@ -35,6 +36,20 @@ fn delete_column(admin: Admin, edit tx: Tx, column: Id<Columns>) {
   removed = columns.find_removable(edit tx, admin.member, column)
   take_off_board(edit tx, admin.member, cards.in_order(edit tx, admin.member, removed))
   tx.delete(admin.columns(), removed)
+}
+
+fn empty_column(admin: Admin, edit tx: Tx, column: Id<Columns>) {
+  // It takes off the tasks that were found in this column, and no others.
+  claim before take_off_board(_, member, ids) {
+    member == admin.member
+      and last columns.find(_, member, column) returned found
+      and last cards.in_order(_, member, found) returned ids
+  }
+
+  claim if succeeds { take_off_board returned _ }
+
+  emptied = columns.find(edit tx, admin.member, column)
+  take_off_board(edit tx, admin.member, cards.in_order(edit tx, admin.member, emptied))
 }
 
 // This never discards the task, or two teams that each left it to the other would lose it.

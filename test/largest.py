@@ -167,3 +167,5 @@ with running():
     assert count("offer where state = 'lapsed'") == 20 * SHARED - 1
     expect(204, "DELETE", "/boards/101")
     assert count("offer") == 20 * SHARED - min(SHARED, 1000)
+    expect(204, "DELETE", "/boards/4/columns/4003/cards")
+    assert count("task where home_board_id = 5") == SHARED and count("card") == 16 * SHARED

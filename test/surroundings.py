@@ -93,6 +93,7 @@ def heavy_changes(home):
         ("DELETE", f"/boards/{home}", None),
         ("DELETE", f"/boards/{home + 1}/columns/{10 * home + 11}", None),
         ("POST", f"/boards/{home + 2}/columns/{10 * home + 21}/combine", {"into": 10 * home + 23}),
+        ("DELETE", f"/boards/{home + 2}/columns/{10 * home + 23}/cards", None),
     ]
 
 
