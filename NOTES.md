@@ -1,7 +1,7 @@
 # Notes
 
 ## Open questions
-- Should a task's viewers see the names on its cards on boards that they don't belong to? The ticket for names asks for both on every card, but rules 8 and 14 hide those, and it names neither rule. So they're kept, and such a card has ids where it can't have names. Showing them would give a board's name and its columns' to everyone on any board that it shares a task with, or accepts one from.
+None.
 
 ## Rules that must always hold
 1. A task is never on a board twice.
@@ -34,7 +34,7 @@
 - A recall only removes cards, drops the assignees who no longer see the task, and lapses its waiting offers. With no card to remove, it still gets 200 and lapses them.
 - A board takes no offers until its admins say so. `GET /boards` shows `takes_offers` too. Switching it off leaves earlier offers alone, and a `PATCH` with neither field changes nothing.
 - An offer is refused, in this order, with 403 for `as_home` from outside the home; 404 if the board takes no offers, as if it didn't exist, even for its members; 409 `already_on_board` if it has the task, or with `as_home` is its home; 409 `already_offered` while one of that task to that board waits; and 409 `quota`.
-- An offer's state changes once at most. An ended one stays in the task's list until the next to that board replaces it, and its id then gets 404. No reply reads its title and description, but the database keeps them until it's replaced or deleted.
+- An offer's state changes once at most. An ended one stays in the task's list until the next to that board replaces it, and its id then gets 404. Its title and description aren't shown, but the database keeps them until it's replaced or deleted.
 - A retry under an idempotency key of the request that made an offer repeats its first reply, with the words, even once the offer has ended.
 - Someone who answers an offer from only its other side gets 403, and from neither 404, whatever they send. A maker who no longer sees the task is on neither, unless they belong to the offered board. Someone on both sides may give any answer, even to their own offer.
 - An ended offer gets 409 `offer_ended`, but an accept whose body can't be read gets 400 first.
@@ -47,7 +47,7 @@
 - Staff can sign in as anyone but account 1, since they're shown the token that they issue. Asking for account 1's gets 409 `admin_account`, and one that an earlier version issued to it gets 401.
 - Replacing their token is the only way to lock someone out. No account can be removed or demoted, and they stay on their boards.
 - There's no rate limit, and all changes share one lock. So someone who keeps making the heaviest changes can make others' wait 30 s and fail.
-- A task's viewers see the ids of all of its boards and of the columns that it's in. By assigning someone, they also learn whether that person is on any of those boards, and where a lost home passes can show which of them the person who made that change is on. That includes a board that accepted it, since rule 14 is about the offer, and not the card.
+- A task's viewers see the ids of all of its boards and of the columns that it's in. By assigning someone, they also learn whether that person is on any of those boards. That includes a board that accepted it, since rule 14 is about the offer, and not the card. Where a lost home passes can also show them which boards the person who made that change is on.
 - A card has `board_name` if the caller belongs to its board or that's in the directory, and `column_name` only if they belong to it. Otherwise the field is left out. That goes by how things stand at the request, or after its change, and names are shown exactly as they were saved.
 - A retry under an idempotency key has the names that its first reply had, even if they've since been changed or hidden. One whose first reply came before cards had names has none.
 - A retry gets 409 `already_done` if a board or a column that its first reply showed has since been deleted, or combined into another.

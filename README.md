@@ -4,7 +4,7 @@ An HTTP service on Postgres, where one task can be on several teams' boards. Eac
 
 ## Running it
 
-It needs Postgres 14 or later, and creates its tables when it starts. Any number of copies can share the database. Before upgrading a database that lacks the migration `create_offer`, stop the older copies. They don't lapse offers, so one could outlast a recall, and they won't start again once it has run.
+It needs Postgres 14 or later, and creates its tables when it starts. Any number of copies can share the database. Before upgrading a database that lacks the migration `create_offer`, stop the older copies. They don't lapse offers, so one could outlast a recall, and they won't start again once it has run. After any upgrade, restart every copy, since an older one may still show an ended offer's words, or pass a lost home to the wrong board.
 
     stet build
     export ADMIN_TOKEN=$(openssl rand -hex 16)
@@ -93,7 +93,7 @@ While an offer waits, it also shows the task's `title` and `description` as they
 
 A list has up to 200 `items`, or fewer with `?limit=`. If there are more, pass its `next` as `?after=`. A refusal has an `error`, and often a `code`. What you may not see gets 404. A change that's sent again within a day, with the same `idempotency-key` header, is only made once. Issuing a token is the exception. NOTES.md has the quotas and the finer rules.
 
-Changes run one at a time, across all boards. That allowed about 400 a second on four cores with a local database. The heaviest changes, which finish or remove 10,000 tasks that are each on 20 boards, took 4 to 15 s, or nearly 30 s if that dropped 180,000 assignees. Removing a member took 17 to 30 s when that lapsed 100,000 offers. Other changes wait for those, and so do reads once the waiting changes hold every connection. After restoring a database, run `analyze`, or such changes can take minutes.
+Changes run one at a time, across all boards. That allowed about 400 a second on four cores with a local database. The heaviest changes, which finish or remove 10,000 tasks that are each on 20 boards, took 2 to 18 s, or 20 to 30 s if that dropped 180,000 assignees. Removing a member took 10 to 17 s when that lapsed 100,000 offers, and under a second when it only dropped them from 10,000 tasks. How many other boards and tasks those people have makes little difference, and nor does how new they are. Other changes wait for those, and so do reads once the waiting changes hold every connection. After restoring a database, run `analyze`.
 
 ## What's proved, checked and tested
 
@@ -137,4 +137,4 @@ Changes run one at a time, across all boards. That allowed about 400 a second on
 | src/card_names.tests | The names on cards after renames, moves and retries, on other people's boards, and as the reader is removed from one |
 | src/access.tests | Each route, as someone from another team |
 | src/accounts.tests | A token is replaced while each kind of caller is sending a change. An upgrade ends account 1's token, and no other |
-| test/ and slow/ | The built program, as two copies, at full quotas and under the plans that Postgres keeps. They limit how long the heaviest changes take |
+| test/ and slow/ | The built program, as two copies, at full quotas, under the plans that Postgres keeps, with old statistics, and with people who are on thousands of boards. They limit how long the heaviest changes take, and how many rows those read |
