@@ -2,6 +2,7 @@ import tasks
 import server/db { Schema }
 import server/scenarios { TestClient, anonymous, kill, start }
 import server/test_db
+import ./company { Company, set_up }
 import ./database
 import ./helpers {
   admin_token, id_of, new_board, offer, person, staff, texts, with_server, with_token,
@@ -18,6 +19,17 @@ test "only staff hand out tokens, and a new token ends the last one" {
     expect ann.post(path, "").status() == 403
     expect staff().post(path, "").status() == 201
     expect ann.get("/me").status() == 401
+  })
+}
+
+test "a retry issues another token, which ends the first" {
+  with_server(() => {
+    Company { di, .. } = set_up()
+    (path, retrying) = ("/accounts/{id_of(di)}/token", staff().with_header("idempotency-key", "k"))
+    (first, second) = (retrying.post(path, ""), retrying.post(path, ""))
+    expect first.status() == 201 and second.status() == 201
+    expect with_token("di", first.text_at("token")).get("/me").status() == 401
+    expect with_token("di", second.text_at("token")).get("/me").text_at("name") == "di"
   })
 }
 

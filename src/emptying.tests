@@ -64,3 +64,29 @@ test "a retry doesn't empty a column of what has since been added" {
     expect europe.picture() == "[V] [] []"
   })
 }
+
+// That's more than two batches.
+test "emptying a column of 450 tasks keeps the shared ones, in the other board's order" {
+  set_time_limit(10m)
+  with_server(() => {
+    Company { ann, bo, europe, asia, .. } = set_up()
+    ids = List.filled_by(450, index => europe.add("{index + 1}", europe.doing))
+    for id in ids { assign(id, [ann, bo]) }
+    kept = List.filled_by(150, index => 450 - 3 * index)
+    for number in kept { asia.share(ids[number - 1], asia.to_do) }
+    expect ann.delete(europe.cards_path(europe.doing)).status() == 204
+
+    titles = kept.map(number => "{number}")
+    expect asia.picture() == "[{titles.join(" ")}] [] []" and europe.picture() == "[T] [] []"
+    for index, id in ids {
+      if kept.has(index + 1) {
+        expect asia.home_of(id) == asia.id and assignee_ids(ann, id) == [id_of(ann)]
+      } else {
+        expect ann.get("/tasks/{id}").status() == 404
+      }
+    }
+
+    expect texts(ann.get("/me/tasks"), "items", "title") == titles.reversed()
+    expect bo.get("/me/tasks").int_at("items.size") == 0
+  })
+}

@@ -37,3 +37,26 @@ test "a lost home passes to the oldest of the caller's boards, or else to the ol
     expect mine.home_of(task) == mine.id and mine.home_of(other) == pacific.id
   })
 }
+
+test "combining a board's columns doesn't cost it its place in line for a lost home" {
+  with_server(() => {
+    Company { ann, europe, asia, task, .. } = set_up()
+    pacific = new_board(ann, "Pacific")
+    for board in [asia, pacific] { board.share(task, board.to_do) }
+    expect asia.combine(asia.to_do, into: asia.done).status() == 204
+    expect ann.delete(europe.path).status() == 204
+
+    expect ann.get("/tasks/{task}").json_at("is_finished") == "true"
+    expect asia.picture() == "[] [T]" and pacific.picture() == "[] [] [T]"
+    expect asia.home_of(task) == asia.id
+  })
+}
+
+test "a plain member of a task's home can make their own board its home" {
+  with_server(() => {
+    Company { ann, bo, europe, asia, mine, task, .. } = set_up()
+    for board in [asia, mine] { board.share(task, board.to_do) }
+    expect bo.delete("{europe.path}/cards/{task}").status() == 204
+    expect mine.home_of(task) == mine.id and recall(ann, task, keep: []).status() == 403
+  })
+}

@@ -1,5 +1,6 @@
 import server/scenarios
-import ./helpers { answer, field, new_board, recall, with_server }
+import ./company { Company }
+import ./helpers { answer, field, id_of, new_board, offer, recall, staff, texts, with_server }
 import ./teams { Teams, expect_conflict, set_up, waiting_at }
 
 with scenarios
@@ -91,5 +92,21 @@ test "when a home is lost, an offer of it only waits if its maker belongs to the
     removed = each(europe.path, europe.column_path(europe.to_do), "{europe.path}/cards/{task}")
     expect ann.delete(removed).status() == 204
     expect teams.states(bo) == ["waiting", "lapsed", "lapsed"]
+  })
+}
+
+test "a locked-out person's offers still wait, until they lose the task" {
+  with_server(() => {
+    Company { ann, bo, cy, di, europe, africa, hr, task, .. } = company.set_up()
+    (to_hr, to_africa) =
+      (offer(bo, task, hr.id).int_at("id"), offer(bo, task, africa.id).int_at("id"))
+    membership = europe.member_path(bo)
+    expect staff().post("/accounts/{id_of(bo)}/token", "").status() == 201
+    expect bo.get("/me").status() == 401
+    expect answer(di, to_hr, "accept").status() == 200
+
+    expect ann.delete(membership).status() == 204
+    expect_conflict(answer(cy, to_africa, "accept"), "offer_ended")
+    expect texts(ann.get("/tasks/{task}/offers"), "items", "state") == ["accepted", "lapsed"]
   })
 }

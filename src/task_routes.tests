@@ -1,5 +1,7 @@
 import server/scenarios
+import ./company { Company, set_up }
 import ./helpers { new_board, person, texts, with_server }
+import ./teams { expect_conflict }
 
 with scenarios
 
@@ -49,5 +51,17 @@ test "a retry doesn't add a task twice, even if a reply is lost" {
     _ = simulate(only: [:lost_reply], () => ann.post("{board.path}/tasks", `{"title":"a"}`))
     expect ann.post("{board.path}/tasks", `{"title":"a"}`).status() == 201
     expect board.picture() == "[a] [] []"
+  })
+}
+
+test "a key covers one request, and each person has their own keys" {
+  with_server(() => {
+    Company { ann, bo, europe, .. } = set_up()
+    path = "{europe.path}/tasks"
+    (hers, his) = (ann.with_header("idempotency-key", "k"), bo.with_header("idempotency-key", "k"))
+    expect hers.post(path, `{"title":"a"}`).status() == 201
+    expect_conflict(hers.post(path, `{"title":"b"}`), "key_reused")
+    expect his.post(path, `{"title":"a"}`).status() == 201
+    expect europe.picture() == "[T a a] [] []"
   })
 }
