@@ -1,0 +1,90 @@
+// What the two sides of an offer may do with it.
+part of access
+
+pub type OfferState = waiting | accepted | declined | withdrawn | lapsed
+pub OfferState is Json
+pub OfferState is Row
+
+pub data OfOffer { offer: Id<Offers> }
+
+data Terms is Row { id: Id<Offers>, task_id: Id<Tasks>, board_id: Id<Boards>, as_home: Bool }
+
+// Someone's role on the offered board, and whether they see the task.
+data Sides { role: BoardRole?, is_viewer: Bool }
+
+// Someone who is on neither side gets 404, as if the offer didn't exist.
+fn find_offer(edit tx: Tx, account: Id<Accounts>, id: Id<Offers>) -> (Terms, Sides) {
+  offer = error.found(tx.find<Terms>(Offers.rows(), id))
+  role = role_on(edit tx, account, offer.board_id)
+  is_viewer = sees_all(edit tx, account, [offer.task_id])
+  if role is none and not is_viewer { fail error.not_found() }
+  (offer, Sides { role, is_viewer })
+}
+
+// Fails with 409 unless the offer is waiting. A caller's `admit` doesn't check that, since a retry
+// has to be admitted to get its first reply.
+fn Terms.end(self, edit tx: Tx, state: OfferState) {
+  changed = tx.execute_and_count("""
+    update {Offers.rows()} set state = {state} where id = {@id} and state = 'waiting'
+    """)
+  if changed == 0 {
+    fail error.conflict("That offer has ended.", code: "offer_ended")
+  }
+}
+
+// A member of the board that the offer in the path was made to. The task's other viewers get 403.
+pub check Recipient { pub member: Member, offer: Terms }
+
+pub Recipient is verbs.Caller<Credential> {
+  checks = ["member of the offered board"]
+
+  fn admit(take by: SignedIn<Credential>, given: OfOffer, edit tx: Tx) -> Recipient {
+    claim if succeeds {
+      role_on(_, by.id.account_id, result.offer.board_id) returned some(_)
+        and result.member.board_id == result.offer.board_id
+        and result.member.account_id == by.id.account_id
+    }
+
+    take_turn(edit tx, by.id)
+    account_id = by.id.account_id
+    (offer, sides) = find_offer(edit tx, account_id, given.offer)
+    role = sides.role else fail error.forbidden("Only the offered board's members may do that.")
+    Recipient { member: Member { account_id, board_id: offer.board_id, role }, offer }
+  }
+}
+
+pub fn Recipient.is_offered_home(self) -> Bool { @offer.as_home }
+
+// A recipient's only way to the task. They have to give it a card on their board, if it has none.
+pub fn Recipient.accept(self, edit tx: Tx) -> Viewer {
+  claim if succeeds {
+    Terms.end(@offer, _, OfferState.accepted) returned _ and result.task_id == @offer.task_id
+  }
+
+  @offer.end(edit tx, :accepted)
+  Viewer { account_id: @member.account_id, task_id: @offer.task_id }
+}
+
+pub fn Recipient.decline(self, edit tx: Tx) { @offer.end(edit tx, :declined) }
+
+// Any viewer of the task that the offer in the path is of. The board's other members get 403.
+pub check Sender { offer: Terms }
+
+pub Sender is verbs.Caller<Credential> {
+  checks = ["member of one of the task's boards"]
+
+  fn admit(take by: SignedIn<Credential>, given: OfOffer, edit tx: Tx) -> Sender {
+    claim if succeeds {
+      any sees_all(_, account, ids) returned true {
+        account == by.id.account_id and ids == [result.offer.task_id]
+      }
+    }
+
+    take_turn(edit tx, by.id)
+    (offer, sides) = find_offer(edit tx, by.id.account_id, given.offer)
+    if not sides.is_viewer { fail error.forbidden("Only the task's viewers may do that.") }
+    Sender { offer }
+  }
+}
+
+pub fn Sender.withdraw(self, edit tx: Tx) { @offer.end(edit tx, :withdrawn) }

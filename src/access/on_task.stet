@@ -1,0 +1,221 @@
+// What the people who see a task may reach, and what the members of its home may.
+part of access
+
+// ## Any number of tasks
+
+pub type Batch = List<Id<Tasks>> where it.size <= batch_size
+
+// Tasks that the caller sees, because each is on a board of theirs. A change to a task follows it
+// to all of its boards, so this reaches its cards even on those that the caller doesn't belong to.
+pub check SeenTasks { account_id: Id<Accounts>, pub ids: Batch }
+
+fn sees_all(edit tx: Tx, account: Id<Accounts>, ids: Batch) -> Bool {
+  seen = tx.one<Int>("""
+    select count(*) from {Tasks.rows()} where id = any({ids}) and exists (
+      select 1 from {Cards.rows()} where card.task_id = task.id and exists (
+        select 1 from {Memberships.rows()}
+        where membership.board_id = card.board_id and membership.account_id = {account} offset 0)
+      offset 0)
+    """)
+  row.required(seen) == ids.size
+}
+
+// Fails with 404 unless the account sees every one of these tasks.
+fn see_as(edit tx: Tx, account: Id<Accounts>, take ids: Batch) -> SeenTasks {
+  if not sees_all(edit tx, account, ids) { fail error.not_found() }
+  SeenTasks { account_id: account, ids }
+}
+
+pub fn see(edit tx: Tx, caller: Colleague, take ids: Batch) -> SeenTasks {
+  see_as(edit tx, caller.account_id, ids)
+}
+
+pub fn Member.see(self, edit tx: Tx, take ids: Batch) -> SeenTasks {
+  see_as(edit tx, @account_id, ids)
+}
+
+// Like `see`, for any number of tasks.
+pub fn Member.see_in_batches(self, edit tx: Tx, ids: [Id<Tasks>]) -> List<SeenTasks> {
+  // Postgres may otherwise compile a statement for each batch, which takes longer than running it.
+  tx.execute("set local jit = off")
+
+  var batches = List<SeenTasks>()
+  for batch in ids.chunks(batch_size) { batches.push(@see(edit tx, copy batch)) }
+  batches
+}
+
+pub fn SeenTasks.tasks(self) -> sql.Writable<Tasks, sql.Everyone> {
+  Tasks.rows().where("id = any({@ids})")
+}
+
+pub fn SeenTasks.cards(self) -> sql.Writable<Cards, sql.Everyone> {
+  Cards.rows().where("task_id = any({@ids})")
+}
+
+pub fn SeenTasks.callers_memberships(self) -> sql.Rows<Memberships> {
+  Memberships.rows().where("account_id = {@account_id}").read_only()
+}
+
+pub fn SeenTasks.assignees(self) -> sql.Writable<Assignees, sql.Everyone> {
+  Assignees.rows().where("task_id = any({@ids})")
+}
+
+// The assignees who are on none of their task's boards.
+pub fn SeenTasks.assignees_without_access(self) -> sql.Writable<Assignees, sql.Everyone> {
+  @assignees().where("""
+    not exists (
+      select 1 from {Cards.rows()} where card.task_id = assignee.task_id and exists (
+        select 1 from {Memberships.rows()}
+        where membership.board_id = card.board_id and membership.account_id = assignee.account_id
+        offset 0)
+      offset 0)
+    """)
+}
+
+pub fn SeenTasks.offers(self) -> sql.Writable<Offers, sql.Everyone> {
+  Offers.rows().where("task_id = any({@ids})")
+}
+
+pub fn SeenTasks.waiting_offers(self) -> sql.Writable<Offers, sql.Everyone> {
+  @offers().where("state = 'waiting'")
+}
+
+// The waiting offers that should lapse. `holders` are the boards that have what's offered: the
+// task's home, or else all of its boards. The maker has to belong to one, and the offered board
+// mustn't be one. The first `offset 0` has Postgres build that array only once for each offer.
+pub fn SeenTasks.stale_offers(self) -> sql.Writable<Offers, sql.Everyone> {
+  @waiting_offers().where("""
+    exists (
+      select 1 from (select case when offer.as_home
+        then array(select task.home_board_id from {Tasks.rows()} where task.id = offer.task_id)
+        else array(select card.board_id from {Cards.rows()} where card.task_id = offer.task_id)
+        end as ids offset 0) holders
+      where offer.board_id = any(holders.ids) or not exists (
+        select 1 from unnest(holders.ids) holder (id) where exists (
+          select 1 from {Memberships.rows()}
+          where membership.board_id = holder.id and membership.account_id = offer.offered_by
+          offset 0)))
+    """)
+}
+
+fn SeenTasks.columns(self) -> sql.Rows<Columns> {
+  Columns.rows().where("board_id in (select card.board_id from {@cards()})").read_only()
+}
+
+pub data NamedCard is Row {
+  id: Int,
+  task_id: Id<Tasks>,
+  board_id: Id<Boards>,
+  board_name: Text?,
+  column_id: Id<Columns>,
+  column_name: Text?,
+}
+
+// The tasks' cards, with the names that the caller may know. Seeing a task isn't enough for those.
+// A column's name is for its board's members, and so is a board's unless it's in the directory.
+pub fn SeenTasks.named_cards(self) -> sql.Rows<NamedCard> {
+  mine = @callers_memberships()
+  """
+    select id, task_id, board_id, column_id, (
+      select board.name from {Boards.rows()}
+      where board.id = card.board_id and (board.takes_offers or exists (
+        select 1 from {mine} where membership.board_id = board.id))) as board_name, (
+      select board_column.name from {Columns.rows()}
+      where board_column.id = card.column_id and exists (
+        select 1 from {mine} where membership.board_id = card.board_id)) as column_name
+    from {@cards()}
+    """
+}
+
+pub data Origin is Row {
+  task_id: Id<Tasks>,
+  board_id: Id<Boards>,
+  column_position: Int,
+  position: Int,
+}
+
+// Where the tasks' open or finished cards are. Their columns' names stay private to each board.
+// The subquery has to be a lookup, whereas a join could read every card of each column.
+pub fn SeenTasks.origins(self, is_finished: Bool) -> sql.Rows<Origin> {
+  """
+    select task_id, board_id, position, (
+      select board_column.position from {Columns.rows()}
+      where board_column.id = card.column_id) as column_position
+    from {@cards()} where is_finished = {is_finished}
+    """
+}
+
+pub data Landing is Row { board_id: Id<Boards>, column_id: Id<Columns>, last_position: Int }
+
+// For each of the tasks' boards, the end of its finished column, or else of its first open one.
+pub fn SeenTasks.landings(self, is_finished: Bool) -> sql.Rows<Landing> {
+  """
+    select distinct on (board_id) board_id, id as column_id, (
+      select coalesce(max(card.position), 0) from {Cards.rows()}
+      where card.column_id = board_column.id) as last_position
+    from {@columns()} where is_finished = {is_finished} order by board_id, position
+    """
+}
+
+// ## The task in the path
+
+// A caller who sees the task in the path. Anyone else gets 404.
+pub check Viewer { pub account_id: Id<Accounts>, pub task_id: Id<Tasks> }
+
+pub data OfTask { task: Id<Tasks> }
+
+pub Viewer is verbs.Caller<Credential> {
+  checks = ["member of one of the task's boards"]
+
+  fn admit(take by: SignedIn<Credential>, given: OfTask, edit tx: Tx) -> Viewer {
+    take_turn(edit tx, by.id)
+    find_viewer(edit tx, by.id.account_id, given.task)
+  }
+}
+
+fn find_viewer(edit tx: Tx, account: Id<Accounts>, task_id: Id<Tasks>) -> Viewer {
+  _ = see_as(edit tx, account, [task_id])
+  Viewer { account_id: account, task_id }
+}
+
+pub fn Member.as_viewer(self, edit tx: Tx, task_id: Id<Tasks>) -> Viewer {
+  find_viewer(edit tx, @account_id, task_id)
+}
+
+pub fn Viewer.task(self) -> SeenTasks { SeenTasks { account_id: @account_id, ids: [@task_id] } }
+
+pub fn Viewer.is_also_seen_by(self, edit tx: Tx, account: Id<Accounts>) -> Bool {
+  sees_all(edit tx, account, [@task_id])
+}
+
+pub fn Viewer.belongs_to_home(self, edit tx: Tx) -> Bool {
+  role = tx.one<BoardRole>("""
+    select membership.role
+    from {@task().tasks()} join {Memberships.rows()} on membership.board_id = task.home_board_id
+    where membership.account_id = {@account_id}
+    """)
+  role is not none
+}
+
+// A viewer who belongs to the task's home. Its other viewers get 403.
+pub check HomeMember { pub viewer: Viewer }
+
+pub HomeMember is verbs.Caller<Credential> {
+  checks = ["member of one of the task's boards", "member of the task's home"]
+
+  fn admit(take by: SignedIn<Credential>, given: OfTask, edit tx: Tx) -> HomeMember {
+    claim if succeeds {
+      Viewer.belongs_to_home(result.viewer, _) returned true
+        and result.viewer.account_id == by.id.account_id
+        and result.viewer.task_id == given.task
+    }
+
+    take_turn(edit tx, by.id)
+    viewer = find_viewer(edit tx, by.id.account_id, given.task)
+    if not viewer.belongs_to_home(edit tx) {
+      fail error.forbidden("Only the members of a task's home board may do that.")
+    }
+
+    HomeMember { viewer }
+  }
+}
