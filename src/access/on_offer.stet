@@ -88,3 +88,31 @@ pub Sender is verbs.Caller<Credential> {
 }
 
 pub fn Sender.withdraw(self, edit tx: Tx) { @offer.end(edit tx, :withdrawn) }
+
+// ## What an offer's two sides have now
+// These are conditions on offers that the caller already has.
+
+pub fn maker_sees_task() -> sql.Where<Offers> { sees<Offers>("offer.offered_by", "offer.task_id") }
+
+pub fn maker_belongs_to_home() -> sql.Where<Offers> {
+  """
+    exists (
+      select 1 from {Tasks.rows()} where task.id = offer.task_id and exists (
+        select 1 from {Memberships.rows()}
+        where membership.board_id = task.home_board_id and membership.account_id = offer.offered_by
+        offset 0)
+      offset 0)
+    """
+}
+
+pub fn board_has_card() -> sql.Where<Offers> {
+  """
+    exists (
+      select 1 from {Cards.rows()}
+      where card.task_id = offer.task_id and card.board_id = offer.board_id offset 0)
+    """
+}
+
+pub fn board_is_home() -> sql.Where<Offers> {
+  "offer.board_id = (select task.home_board_id from {Tasks.rows()} where task.id = offer.task_id)"
+}

@@ -9,15 +9,27 @@ pub type Batch = List<Id<Tasks>> where it.size <= batch_size
 // to all of its boards, so this reaches its cards even on those that the caller doesn't belong to.
 pub check SeenTasks { account_id: Id<Accounts>, pub ids: Batch }
 
-fn sees_all(edit tx: Tx, account: Id<Accounts>, ids: Batch) -> Bool {
-  seen = tx.one<Int>("""
-    select count(*) from {Tasks.rows()} where id = any({ids}) and exists (
-      select 1 from {Cards.rows()} where card.task_id = task.id and exists (
+// Columns or values for `sees`, in a condition on the table T.
+type TaskIn<T> {}
+type AccountIn<T> {}
+
+// Someone sees a task if they belong to one of its boards.
+fn sees<T: sql.Named>(
+  account: sql.Fragment<AccountIn<T>>,
+  task: sql.Fragment<TaskIn<T>>,
+) -> sql.Where<T> {
+  """
+    exists (
+      select 1 from {Cards.rows()} where card.task_id = {task} and exists (
         select 1 from {Memberships.rows()}
         where membership.board_id = card.board_id and membership.account_id = {account} offset 0)
       offset 0)
-    """)
-  row.required(seen) == ids.size
+    """
+}
+
+fn sees_all(edit tx: Tx, account: Id<Accounts>, ids: Batch) -> Bool {
+  seen = Tasks.rows().where("id = any({ids})").where(sees<Tasks>("{account}", "task.id"))
+  row.required(tx.one<Int>("select count(*) from {seen}")) == ids.size
 }
 
 // Fails with 404 unless the account sees every one of these tasks.
@@ -62,14 +74,7 @@ pub fn SeenTasks.assignees(self) -> sql.Writable<Assignees, sql.Everyone> {
 
 // The assignees who are on none of their task's boards.
 pub fn SeenTasks.assignees_without_access(self) -> sql.Writable<Assignees, sql.Everyone> {
-  @assignees().where("""
-    not exists (
-      select 1 from {Cards.rows()} where card.task_id = assignee.task_id and exists (
-        select 1 from {Memberships.rows()}
-        where membership.board_id = card.board_id and membership.account_id = assignee.account_id
-        offset 0)
-      offset 0)
-    """)
+  @assignees().where("not {sees<Assignees>("assignee.account_id", "assignee.task_id")}")
 }
 
 pub fn SeenTasks.offers(self) -> sql.Writable<Offers, sql.Everyone> {
@@ -78,24 +83,6 @@ pub fn SeenTasks.offers(self) -> sql.Writable<Offers, sql.Everyone> {
 
 pub fn SeenTasks.waiting_offers(self) -> sql.Writable<Offers, sql.Everyone> {
   @offers().where("state = 'waiting'")
-}
-
-// The waiting offers that should lapse. `holders` are the boards that have what's offered: the
-// task's home, or else all of its boards. The maker has to belong to one, and the offered board
-// mustn't be one. The first `offset 0` has Postgres build that array only once for each offer.
-pub fn SeenTasks.stale_offers(self) -> sql.Writable<Offers, sql.Everyone> {
-  @waiting_offers().where("""
-    exists (
-      select 1 from (select case when offer.as_home
-        then array(select task.home_board_id from {Tasks.rows()} where task.id = offer.task_id)
-        else array(select card.board_id from {Cards.rows()} where card.task_id = offer.task_id)
-        end as ids offset 0) holders
-      where offer.board_id = any(holders.ids) or not exists (
-        select 1 from unnest(holders.ids) holder (id) where exists (
-          select 1 from {Memberships.rows()}
-          where membership.board_id = holder.id and membership.account_id = offer.offered_by
-          offset 0)))
-    """)
 }
 
 fn SeenTasks.columns(self) -> sql.Rows<Columns> {
