@@ -9,6 +9,9 @@ limits src/main.stet
   only src/access may use server/tables
   nobody may use db.unchecked
 
+  // These show the order of boards that the caller may not belong to, so no handler may have them.
+  only src/finishing may use src/access.SeenTasks.card_positions, src/access.SeenTasks.column_ends
+
   // Every other route takes one of src/access's callers, which wait for their turn.
   only src/accounts may use http.SignedIn.admit
   nobody may use http.Staff.admit

@@ -1,40 +1,23 @@
 // Finishing and reopening a task, which happens on all of its boards at once.
+import sql { Row }
 import server/db { Tx }
-import server/http
 import server/row_ids { Id }
-import server/verbs { Verbs }
-import ./access { Boards, Credential, Landing, Origin, SeenTasks, Tasks, Viewer }
+import ./access { Boards, CardPosition, Columns, SeenTasks, Tasks }
 import ./cards { Card }
-import ./task_view { TaskView }
-
-pub fn add_routes(edit router: http.Router<Credential>) {
-  router.change("POST /tasks/:task/finish", finish_task)
-  router.change("POST /tasks/:task/reopen", reopen_task)
-}
-
-fn finish_task(viewer: Viewer, edit tx: Tx) -> TaskView {
-  set_finished(edit tx, [viewer.task()], true)
-  task_view.one(edit tx, viewer)
-}
-
-fn reopen_task(viewer: Viewer, edit tx: Tx) -> TaskView {
-  set_finished(edit tx, [viewer.task()], false)
-  task_view.one(edit tx, viewer)
-}
 
 // Finishes or reopens the tasks. On each board, their cards go to the end of the finished column or
 // the first open one, in the order that they had on that board. A task that's already in that state
 // stays where it is.
 pub fn set_finished(edit tx: Tx, batches: [SeenTasks], is_finished: Bool) {
-  var moving = List<Origin>(), landings = Map<Id<Boards>, Landing>()
+  var moving = List<CardPosition>(), landings = Map<Id<Boards>, Landing>()
   for seen in batches {
     changed = tx.execute_and_count("""
       update {seen.tasks()} set is_finished = {is_finished} where is_finished <> {is_finished}
       """)
     if changed == 0 { continue }
 
-    moving.append(tx.all<Origin>("select * from {seen.origins(not is_finished)} origin"))
-    for landing in tx.all<Landing>("select * from {seen.landings(is_finished)} landing") {
+    moving.append(cards_to_move(edit tx, seen, is_finished))
+    for landing in find_landings(edit tx, seen, is_finished) {
       landings[landing.board_id] = landing
     }
   }
@@ -51,9 +34,26 @@ pub fn set_finished(edit tx: Tx, batches: [SeenTasks], is_finished: Bool) {
   }
 }
 
+fn cards_to_move(edit tx: Tx, seen: SeenTasks, is_finished: Bool) -> List<CardPosition> {
+  tx.all<CardPosition>("""
+    select * from {seen.card_positions()} card where is_finished = {not is_finished}
+    """)
+}
+
+data Landing is Row { board_id: Id<Boards>, column_id: Id<Columns>, last_position: Int }
+
+// For each of the tasks' boards, the end of its finished column, or else of its first open one.
+fn find_landings(edit tx: Tx, seen: SeenTasks, is_finished: Bool) -> List<Landing> {
+  tx.all<Landing>("""
+    select distinct on (board_id) board_id, id as column_id, last_position
+    from {seen.column_ends()} column_end where is_finished = {is_finished}
+    order by board_id, position
+    """)
+}
+
 // Returns each task's cards as they'll be once they've moved.
 fn land(
-  take moving: List<Origin>,
+  take moving: List<CardPosition>,
   take landings: Map<Id<Boards>, Landing>,
   is_finished: Bool,
 ) -> Map<Id<Tasks>, List<Card>> {

@@ -60,7 +60,6 @@ import ./cards
 import ./columns
 import ./combining
 import ./database
-import ./finishing
 import ./members
 import ./my_work
 import ./offers
@@ -79,7 +78,6 @@ fn add_routes(edit router: http.Router<Credential>) {
   columns.add_routes(edit router)
   task_routes.add_routes(edit router)
   cards.add_routes(edit router)
-  finishing.add_routes(edit router)
   assignees.add_routes(edit router)
   my_work.add_routes(edit router)
   offers.add_routes(edit router)

@@ -9,6 +9,7 @@ import server/verbs { Verbs }
 import ./access { Columns, Credential, Member, Viewer }
 import ./cards
 import ./columns
+import ./finishing
 import ./sizes { Description, Title }
 import ./task_view { TaskView }
 
@@ -16,6 +17,8 @@ pub fn add_routes(edit router: http.Router<Credential>) {
   router.change("POST /boards/:board/tasks", add_task)
   router.query("GET /tasks/:task", show_task)
   router.change("PATCH /tasks/:task", edit_task)
+  router.change("POST /tasks/:task/finish", finish_task)
+  router.change("POST /tasks/:task/reopen", reopen_task)
 }
 
 data NewTask is Json { title: Title, description: Description = "", column_id: Id<Columns>? = none }
@@ -35,5 +38,15 @@ fn edit_task(viewer: Viewer, edit tx: Tx, patch: http.Patch<Wording>) -> TaskVie
   task = viewer.task().tasks()
   new = patch.applied_to(row.required(tx.one<Wording>("select title, description from {task}")))
   tx.must_change("update {task} set title = {new.title}, description = {new.description}")
+  task_view.one(edit tx, viewer)
+}
+
+fn finish_task(viewer: Viewer, edit tx: Tx) -> TaskView {
+  finishing.set_finished(edit tx, [viewer.task()], true)
+  task_view.one(edit tx, viewer)
+}
+
+fn reopen_task(viewer: Viewer, edit tx: Tx) -> TaskView {
+  finishing.set_finished(edit tx, [viewer.task()], false)
   task_view.one(edit tx, viewer)
 }

@@ -85,10 +85,6 @@ pub fn SeenTasks.waiting_offers(self) -> sql.Writable<Offers, sql.Everyone> {
   @offers().where("state = 'waiting'")
 }
 
-fn SeenTasks.columns(self) -> sql.Rows<Columns> {
-  Columns.rows().where("board_id in (select card.board_id from {@cards()})").read_only()
-}
-
 pub data NamedCard is Row {
   id: Int,
   task_id: Id<Tasks>,
@@ -114,33 +110,43 @@ pub fn SeenTasks.named_cards(self) -> sql.Rows<NamedCard> {
     """
 }
 
-pub data Origin is Row {
+// ## The order of the tasks' boards
+// These have only ids and positions, but from boards that the caller may not belong to. So
+// package.stet keeps them to finishing.stet, which has no handler.
+
+pub data CardPosition is Row {
   task_id: Id<Tasks>,
   board_id: Id<Boards>,
+  is_finished: Bool,
   column_position: Int,
   position: Int,
 }
 
-// Where the tasks' open or finished cards are. Their columns' names stay private to each board.
 // The subquery has to be a lookup, whereas a join could read every card of each column.
-pub fn SeenTasks.origins(self, is_finished: Bool) -> sql.Rows<Origin> {
+pub fn SeenTasks.card_positions(self) -> sql.Rows<CardPosition> {
   """
-    select task_id, board_id, position, (
+    select task_id, board_id, is_finished, position, (
       select board_column.position from {Columns.rows()}
       where board_column.id = card.column_id) as column_position
-    from {@cards()} where is_finished = {is_finished}
+    from {@cards()}
     """
 }
 
-pub data Landing is Row { board_id: Id<Boards>, column_id: Id<Columns>, last_position: Int }
+pub data ColumnEnd is Row {
+  id: Id<Columns>,
+  board_id: Id<Boards>,
+  is_finished: Bool,
+  position: Int,
+  last_position: Int,  // That of its last card, or 0 if it has none.
+}
 
-// For each of the tasks' boards, the end of its finished column, or else of its first open one.
-pub fn SeenTasks.landings(self, is_finished: Bool) -> sql.Rows<Landing> {
+pub fn SeenTasks.column_ends(self) -> sql.Rows<ColumnEnd> {
+  columns = Columns.rows().where("board_id in (select card.board_id from {@cards()})")
   """
-    select distinct on (board_id) board_id, id as column_id, (
+    select id, board_id, is_finished, position, (
       select coalesce(max(card.position), 0) from {Cards.rows()}
       where card.column_id = board_column.id) as last_position
-    from {@columns()} where is_finished = {is_finished} order by board_id, position
+    from {columns}
     """
 }
 
