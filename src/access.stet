@@ -34,4 +34,5 @@ import server/row
 import server/row_ids { Id }
 import server/tables
 import server/verbs
+import ./offer_states { OfferState }
 import ./sizes { batch_size }

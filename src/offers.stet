@@ -7,7 +7,8 @@ import server/http { Created }
 import server/row
 import server/row_ids { Id }
 import server/verbs { Verbs }
-import ./access { Accounts, Boards, Credential, Listing, Member, OfferState, Offers, Tasks, Viewer }
+import ./access { Accounts, Boards, Credential, Listing, Member, Offers, Tasks, Viewer }
+import ./offer_states { OfferState }
 import ./sizes { Paging, Quota }
 import ./task_view
 

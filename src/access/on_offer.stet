@@ -1,10 +1,6 @@
 // What the two sides of an offer may do with it.
 part of access
 
-pub type OfferState = waiting | accepted | declined | withdrawn | lapsed
-pub OfferState is Json
-pub OfferState is Row
-
 pub data OfOffer { offer: Id<Offers> }
 
 data Terms is Row { id: Id<Offers>, task_id: Id<Tasks>, board_id: Id<Boards>, as_home: Bool }
@@ -21,16 +17,7 @@ fn find_offer(edit tx: Tx, account: Id<Accounts>, id: Id<Offers>) -> (Terms, Sid
   (offer, Sides { role, is_viewer })
 }
 
-// Fails with 409 unless the offer is waiting. A caller's `admit` doesn't check that, since a retry
-// has to be admitted to get its first reply.
-fn Terms.end(self, edit tx: Tx, state: OfferState) {
-  changed = tx.execute_and_count("""
-    update {Offers.rows()} set state = {state} where id = {@id} and state = 'waiting'
-    """)
-  if changed == 0 {
-    fail error.conflict("That offer has ended.", code: "offer_ended")
-  }
-}
+fn Terms.row(self) -> sql.Writable<Offers, sql.Everyone> { Offers.rows().where("id = {@id}") }
 
 // A member of the board that the offer in the path was made to. The task's other viewers get 403.
 pub check Recipient { pub member: Member, offer: Terms }
@@ -58,14 +45,16 @@ pub fn Recipient.is_offered_home(self) -> Bool { @offer.as_home }
 // A recipient's only way to the task. They have to give it a card on their board, if it has none.
 pub fn Recipient.accept(self, edit tx: Tx) -> Viewer {
   claim if succeeds {
-    Terms.end(@offer, _, OfferState.accepted) returned _ and result.task_id == @offer.task_id
+    last Terms.row(@offer) returned offered
+      and offer_states.end(_, offered, OfferState.accepted) returned _
+      and result.task_id == @offer.task_id
   }
 
-  @offer.end(edit tx, :accepted)
+  offer_states.end(edit tx, @offer.row(), :accepted)
   Viewer { account_id: @member.account_id, task_id: @offer.task_id }
 }
 
-pub fn Recipient.decline(self, edit tx: Tx) { @offer.end(edit tx, :declined) }
+pub fn Recipient.decline(self, edit tx: Tx) { offer_states.end(edit tx, @offer.row(), :declined) }
 
 // Any viewer of the task that the offer in the path is of. The board's other members get 403.
 pub check Sender { offer: Terms }
@@ -87,7 +76,7 @@ pub Sender is verbs.Caller<Credential> {
   }
 }
 
-pub fn Sender.withdraw(self, edit tx: Tx) { @offer.end(edit tx, :withdrawn) }
+pub fn Sender.withdraw(self, edit tx: Tx) { offer_states.end(edit tx, @offer.row(), :withdrawn) }
 
 // ## What an offer's two sides have now
 // These are conditions on offers that the caller already has.
