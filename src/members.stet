@@ -7,7 +7,7 @@ import server/http
 import server/row
 import server/row_ids { Id }
 import server/verbs { Verbs }
-import ./access { Accounts, Admin, BoardRole, Credential, Member, Person, SeenTasks, Tasks }
+import ./access { Accounts, Admin, BoardRole, Credential, Member, Person, SeenTasks, Stake, Tasks }
 import ./assignees
 import ./lapsing
 import ./sizes { Paging, Quota }
@@ -49,21 +49,25 @@ fn remove_member(member: Member, edit tx: Tx, account: Id<Accounts>) {
   // The offers that were found are looked at once the member has gone.
   claim before lapsing.lapse_stale_offers(_, _) { db.Tx.must_change(_, _) returned _ }
   claim if succeeds {
-    last tasks_offered_by(_, member, account) returned batches
+    last tasks_with_stake(_, member, account, Stake.waiting_offer) returned batches
       and every seen in batches { lapsing.lapse_stale_offers(_, seen) returned _ }
   }
 
   // This comes first, since a member who is leaving won't see these tasks afterward.
-  ids = tx.all<Id<Tasks>>("select task_id from {member.cards_assigned_to(account)}")
-  assigned = member.see_in_batches(edit tx, ids)
-  offered = tasks_offered_by(edit tx, member, account)
+  assigned = tasks_with_stake(edit tx, member, account, :assignment)
+  offered = tasks_with_stake(edit tx, member, account, :waiting_offer)
 
   tx.must_change(member.end_membership(account))
   for seen in assigned { assignees.drop_those_without_access(edit tx, seen) }
   for seen in offered { lapsing.lapse_stale_offers(edit tx, seen) }
 }
 
-fn tasks_offered_by(edit tx: Tx, member: Member, account: Id<Accounts>) -> List<SeenTasks> {
-  ids = tx.all<Id<Tasks>>("select task_id from {member.cards_offered_by(account)}")
+fn tasks_with_stake(
+  edit tx: Tx,
+  member: Member,
+  account: Id<Accounts>,
+  stake: Stake,
+) -> List<SeenTasks> {
+  ids = tx.all<Id<Tasks>>("select task_id from {member.cards_with_stake(account, stake)}")
   member.see_in_batches(edit tx, ids)
 }

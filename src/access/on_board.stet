@@ -46,17 +46,20 @@ pub fn Member.cards(self) -> sql.Writable<Cards, sql.Everyone> {
   Cards.rows().restrict_to("board_id = {@board_id}")
 }
 
-pub fn Member.cards_assigned_to(self, account: Id<Accounts>) -> sql.Rows<Cards> {
-  theirs = Assignees.rows().where("account_id = {account}")
-  @cards()
-    .where("exists (select 1 from {theirs} where assignee.task_id = card.task_id offset 0)")
-    .read_only()
-}
+// What someone may have on a task that lasts only while they have access to it.
+pub type Stake = assignment | waiting_offer
 
-pub fn Member.cards_offered_by(self, account: Id<Accounts>) -> sql.Rows<Cards> {
-  theirs = Offers.rows().where("offered_by = {account} and state = 'waiting'")
+data StakedTask is Row { task_id: Id<Tasks> }
+
+pub fn Member.cards_with_stake(self, account: Id<Accounts>, stake: Stake) -> sql.Rows<Cards> {
+  theirs: sql.Rows<StakedTask> = match stake {
+    :assignment => "select task_id from {Assignees.rows()} where account_id = {account}"
+    :waiting_offer =>
+      "select task_id from {Offers.rows()} where offered_by = {account} and state = 'waiting'"
+  }
+
   @cards()
-    .where("exists (select 1 from {theirs} where offer.task_id = card.task_id offset 0)")
+    .where("exists (select 1 from {theirs} stake where stake.task_id = card.task_id offset 0)")
     .read_only()
 }
 
