@@ -63,14 +63,12 @@ fn remove_card(member: Member, edit tx: Tx, task: Id<Tasks>) {
   take_off_board(edit tx, member, [task])
 }
 
+// This doesn't take a HomeMember, since its 403 has its own words, and comes after `key_reused`.
 fn delete_task(viewer: Viewer, edit tx: Tx) {
   claim before db.Tx.must_change(_, _) { Viewer.belongs_to_home(viewer, _) returned true }
   claim if succeeds { Viewer.belongs_to_home(viewer, _) returned true }
 
-  if not viewer.belongs_to_home(edit tx) {
-    fail error.forbidden("Only the members of a task's home board may delete it.")
-  }
-
+  _ = viewer.as_home_member(edit tx, "Only the members of a task's home board may delete it.")
   tx.must_change("delete from {viewer.task().cards()}")
   tx.must_change("delete from {viewer.task().tasks()}")
 }

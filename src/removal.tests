@@ -1,7 +1,11 @@
 import tasks
 import server/scenarios
 import server/test_db
-import ./helpers { TestBoard, assign, assignee_ids, field, id_of, new_board, person, with_server }
+import ./company { Company }
+import ./helpers {
+  TestBoard, answer, assign, assignee_ids, field, id_of, new_board, offer, person, recall,
+  with_server,
+}
 
 with scenarios
 
@@ -143,5 +147,25 @@ test "only the members of a task's home may delete it from every board" {
     expect europe.admin.delete("{europe.path}/cards/{task}").status() == 204
     expect bo.delete("/tasks/{task}").status() == 204
     expect africa.picture() == "[] [] []" and stored_titles().is_empty()
+  })
+}
+
+test "someone outside a task's home is told what they may not do" {
+  with_server(() => {
+    Company { cy, ann, africa, hr, task, .. } = company.set_up()
+    expect answer(cy, offer(ann, task, africa.id).int_at("id"), "accept").status() == 200
+    for (reply, what) in [
+      (cy.delete("/tasks/{task}"), "delete it"),
+      (recall(cy, task, keep: []), "do that"),
+      (offer(cy, task, hr.id, as_home: true), "offer it as a home"),
+    ] {
+      expect reply.text_at("error") == "Only the members of a task's home board may {what}."
+    }
+
+    // A recall is refused before its key is looked at, and a deletion after.
+    keyed = cy.with_header("idempotency-key", "k")
+    expect keyed.post("/tasks/{task}/finish", "").status() == 200
+    expect recall(keyed, task, keep: []).status() == 403
+    expect keyed.delete("/tasks/{task}").text_at("code") == "key_reused"
   })
 }
