@@ -2,15 +2,15 @@
 // table from one of the caller's functions, already narrowed to their rows, so a handler can't
 // forget to do that.
 //
-// Caller      Who that is                    What they reach
-// Colleague   Anyone who is signed in        People's names, the directory, their boards and work
-// Manager     Staff                          Every account
-// Member      A member of the board          The board to read, and its cards to change
-// Admin       An admin of the board          The board, its columns and its members, to change
-// Viewer      A member of a task's board     The task, and all of its cards, assignees and offers
-// HomeMember  A member of the task's home    The same, and the right to recall or delete it
-// Recipient   A member of the offered board  The offer to answer, and the task once it's accepted
-// Sender      A viewer of the offered task   The offer, to withdraw
+// Caller             Who that is                    What they reach
+// Colleague          Anyone who is signed in        Names, the directory, their boards and work
+// Manager            Staff                          Every account
+// Member             A member of the board          The board to read, and its cards to change
+// Admin              An admin of the board          The board, its columns and members, to change
+// Viewer             A member of a task's board     The task, and its cards, assignees and offers
+// HomeMember         A member of the task's home    The same, and may recall or delete the task
+// Recipient          A member of the offered board  The offer to answer, and its task by accepting
+// OfferedTaskViewer  A viewer of the offered task   The offer to withdraw, whoever made it
 //
 // Lookups: a change starts from the tasks or the board that it's about, and finds each row of
 // another table by its key. It never starts from a person, who may have any number of boards and

@@ -4,7 +4,7 @@ import server/db { Tx }
 import server/http
 import server/row_ids { Id }
 import server/verbs { Verbs }
-import ./access { Columns, Credential, Member, Recipient, Sender, Viewer }
+import ./access { Columns, Credential, Member, Recipient, OfferedTaskViewer, Viewer }
 import ./cards
 import ./lapsing
 import ./task_view { TaskView }
@@ -55,4 +55,4 @@ fn move_home(edit tx: Tx, member: Member, viewer: Viewer) {
 
 fn decline_offer(recipient: Recipient, edit tx: Tx) { recipient.decline(edit tx) }
 
-fn withdraw_offer(sender: Sender, edit tx: Tx) { sender.withdraw(edit tx) }
+fn withdraw_offer(viewer: OfferedTaskViewer, edit tx: Tx) { viewer.withdraw(edit tx) }

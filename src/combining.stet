@@ -37,6 +37,7 @@ fn combine_columns(admin: Admin, edit tx: Tx, column: Id<Columns>, combining: Co
   incoming = cards.in_order(edit tx, member, source)
 
   if target.is_finished {
+    access.turn_off_jit(edit tx)
     finishing.set_finished(edit tx, member.see_in_batches(edit tx, incoming), true)
   }
 

@@ -53,7 +53,9 @@ fn remove_member(member: Member, edit tx: Tx, account: Id<Accounts>) {
       and every seen in batches { lapsing.lapse_stale_offers(_, seen) returned _ }
   }
 
-  // This comes first, since a member who is leaving won't see these tasks afterward.
+  access.turn_off_jit(edit tx)
+
+  // These come first, since a member who is leaving won't see these tasks afterward.
   assigned = tasks_with_stake(edit tx, member, account, :assignment)
   offered = tasks_with_stake(edit tx, member, account, :waiting_offer)
 

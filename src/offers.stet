@@ -106,7 +106,7 @@ fn list_offers_of_task(viewer: Viewer, edit tx: Tx, paging: Paging) -> Page<Offe
 }
 
 fn list_offers_to_board(member: Member, edit tx: Tx, paging: Paging) -> Page<OfferView> {
-  list(edit tx, member.waiting_offers(), paging)
+  list(edit tx, member.offers_waiting_at_board(), paging)
 }
 
 fn list(edit tx: Tx, offers: sql.Rows<Offers>, paging: Paging) -> Page<OfferView> {

@@ -116,6 +116,7 @@ fn take_off_board(edit tx: Tx, member: Member, ids: [Id<Tasks>]) {
       and every seen in batches { take_batch_off_board(_, member, seen) returned _ }
   }
 
+  access.turn_off_jit(edit tx)
   for seen in member.see_in_batches(edit tx, ids) { take_batch_off_board(edit tx, member, seen) }
 }
 

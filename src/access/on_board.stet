@@ -67,7 +67,7 @@ fn offers_waiting_at(board: Id<Boards>) -> sql.Rows<Offers> {
   Offers.rows().where("board_id = {board} and state = 'waiting'").read_only()
 }
 
-pub fn Member.waiting_offers(self) -> sql.Rows<Offers> { offers_waiting_at(@board_id) }
+pub fn Member.offers_waiting_at_board(self) -> sql.Rows<Offers> { offers_waiting_at(@board_id) }
 
 // Anyone may leave, but only an admin may remove someone else.
 pub fn Member.end_membership(self, account: Id<Accounts>) -> sql.Statement {

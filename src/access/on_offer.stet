@@ -57,12 +57,12 @@ pub fn Recipient.accept(self, edit tx: Tx) -> Viewer {
 pub fn Recipient.decline(self, edit tx: Tx) { offer_states.end(edit tx, @offer.row(), :declined) }
 
 // Any viewer of the task that the offer in the path is of. The board's other members get 403.
-pub check Sender { offer: Terms }
+pub check OfferedTaskViewer { offer: Terms }
 
-pub Sender is verbs.Caller<Credential> {
+pub OfferedTaskViewer is verbs.Caller<Credential> {
   checks = ["member of one of the task's boards"]
 
-  fn admit(take by: SignedIn<Credential>, given: OfOffer, edit tx: Tx) -> Sender {
+  fn admit(take by: SignedIn<Credential>, given: OfOffer, edit tx: Tx) -> OfferedTaskViewer {
     claim if succeeds {
       any sees_all(_, account, ids) returned true {
         account == by.id.account_id and ids == [result.offer.task_id]
@@ -72,11 +72,13 @@ pub Sender is verbs.Caller<Credential> {
     take_turn(edit tx, by.id)
     (offer, sides) = find_offer(edit tx, by.id.account_id, given.offer)
     if not sides.is_viewer { fail error.forbidden("Only the task's viewers may do that.") }
-    Sender { offer }
+    OfferedTaskViewer { offer }
   }
 }
 
-pub fn Sender.withdraw(self, edit tx: Tx) { offer_states.end(edit tx, @offer.row(), :withdrawn) }
+pub fn OfferedTaskViewer.withdraw(self, edit tx: Tx) {
+  offer_states.end(edit tx, @offer.row(), :withdrawn)
+}
 
 // ## What an offer's two sides have now
 // These are conditions on offers that the caller already has.

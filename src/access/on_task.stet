@@ -46,15 +46,16 @@ pub fn Member.see(self, edit tx: Tx, take ids: Batch) -> SeenTasks {
   see_as(edit tx, @account_id, ids)
 }
 
-// Like `see`, for any number of tasks.
+// Like `see`, for any number of tasks. Call `turn_off_jit` first.
 pub fn Member.see_in_batches(self, edit tx: Tx, ids: [Id<Tasks>]) -> List<SeenTasks> {
-  // Postgres may otherwise compile a statement for each batch, which takes longer than running it.
-  tx.execute("set local jit = off")
-
   var batches = List<SeenTasks>()
   for batch in ids.chunks(batch_size) { batches.push(@see(edit tx, copy batch)) }
   batches
 }
+
+// Postgres may otherwise compile a statement for each batch, which takes longer than running it.
+// This lasts for the rest of the transaction.
+pub fn turn_off_jit(edit tx: Tx) { tx.execute("set local jit = off") }
 
 pub fn SeenTasks.tasks(self) -> sql.Writable<Tasks, sql.Everyone> {
   Tasks.rows().where("id = any({@ids})")
