@@ -73,7 +73,9 @@ claim before tables.Shared.rows() inside db.change, db.snapshot { access.take_tu
 claim before owned.Whole.for_staff(_, _) inside db.change { access.take_turn returned _ }
 
 // A change that reaches many tasks would otherwise be slow.
-claim before access.Member.see_in_batches(_, _, _) inside db.change { access.turn_off_jit returned _ }
+claim before access.Member.see_in_batches(_, _, _) inside db.change {
+  access.turn_off_jit returned _
+}
 
 fn add_routes(edit router: http.Router<Credential>) {
   accounts.add_routes(edit router)

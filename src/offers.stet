@@ -72,7 +72,10 @@ fn make_offer(viewer: Viewer, edit tx: Tx, new: NewOffer) -> Created<OfferView> 
   claim if succeeds and new.as_home { Viewer.belongs_to_home(viewer, _) returned true }
 
   if new.as_home {
-    _ = viewer.as_home_member(edit tx, "Only the members of a task's home board may offer it as a home.")
+    _ = viewer.as_home_member(
+      edit tx,
+      "Only the members of a task's home board may offer it as a home.",
+    )
   }
 
   board = error.found(tx.find<Listing>(access.directory(), new.board_id))

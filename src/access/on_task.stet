@@ -194,10 +194,12 @@ pub fn Viewer.belongs_to_home(self, edit tx: Tx) -> Bool {
 // A viewer who belongs to the task's home. Its other viewers get 403.
 pub check HomeMember { pub viewer: Viewer }
 
-// A handler that takes a HomeMember refuses others before it looks at their body or idempotency key.
-// One that has to refuse later than that, or in its own words, takes a Viewer and calls this.
+// A handler that takes a HomeMember refuses others before it looks at their body or idempotency
+// key. One that has to refuse later than that, or in its own words, takes a Viewer and calls this.
 pub fn Viewer.as_home_member(self, edit tx: Tx, take refusal: error.Sentence) -> HomeMember {
-  claim if succeeds { Viewer.belongs_to_home(self, _) returned true and result.viewer == self }
+  claim if succeeds {
+    Viewer.belongs_to_home(self, _) returned true and result.viewer == self
+  }
 
   if not @belongs_to_home(edit tx) { fail error.forbidden(refusal) }
   HomeMember { viewer: self }
