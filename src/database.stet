@@ -1,4 +1,5 @@
-// The tables. `stet test` checks every statement in the program against them.
+// The history of the database, in steps. Later steps change or replace earlier ones, so read
+// schema.sql for the tables and rules that are in force, and the reasons for them.
 import server/db
 import server/db_rules
 import server/idempotency_sql
@@ -6,8 +7,8 @@ import server/idempotency_sql
 pub type Migrations {}
 
 // At startup the server runs any of these that it hasn't run before. To change a table, add a step
-// at the end, and never edit one that has run. For a rule that spans rows, such as a total, add a
-// step from server/db_rules (`stet doc SQL-RULES.checked`).
+// at the end and bring schema.sql up to date, and never edit a step that has run. For a rule that
+// spans rows, such as a total, add a step from server/db_rules (`stet doc SQL-RULES.checked`).
 pub Migrations is db.Schema {
   steps = [
     // Another app has another id, so neither starts on the other's database. Only change it if you
@@ -61,7 +62,6 @@ pub Migrations is db.Schema {
         create unique index one_finished_column on board_column (board_id) where is_finished
         """,
     ),
-    // So a task that's finished or reopened on one board has somewhere to go on the others.
     db_rules.always(
       "board_has_open_and_finished",
       "board",
@@ -70,8 +70,6 @@ pub Migrations is db.Schema {
         and exists (select 1 from board_column where board_id = board.id and not is_finished)
         """,
     ),
-    // A card repeats `is_finished`, so that foreign keys can tie it to its task and its column.
-    // None of these keys cascades, so a task, a column or a board can't go while it has a card.
     db.step(
       "create_task_and_card",
       """
@@ -114,6 +112,7 @@ pub Migrations is db.Schema {
         create index assignee_by_account on assignee (account_id, task_id)
         """,
     ),
+    // No longer in force. look_up_assignees_access replaced it, and the step after that drops it.
     db_rules.always(
       "assignee_sees_task",
       "assignee",
@@ -123,13 +122,8 @@ pub Migrations is db.Schema {
           where card.task_id = assignee.task_id and membership.account_id = assignee.account_id)
         """,
     ),
-    // An assignee who still sees their task only goes if someone asked for that. Such a request
-    // sets `is_unassigned` just before it deletes the row. An older build doesn't, so it could no
-    // longer unassign anyone.
-    //
-    // The trigger checks all of a statement's rows in one query, which `execute` plans for their
-    // number. db_rules.on_delete checks each by itself, and that doubled the time of the largest
-    // drop in slow/largest.sh.
+    // Its function has been replaced, last by only_look_up_dropped_assignees. The column and the
+    // trigger remain. An older build doesn't set the column, so it could no longer unassign anyone.
     db.step(
       "assignee_with_access_stays",
       """
@@ -156,9 +150,7 @@ pub Migrations is db.Schema {
           for each statement execute function keep_assignees_with_access()
         """,
     ).block_rollback(),
-    // The same check, which now looks up one person on one board. With joins, Postgres could read
-    // every card of each board that they belong to, for each batch of tasks. Only a bug can break
-    // it, so it raises a plain error, which a client gets as 500.
+    // No longer in force. only_look_up_dropped_assignees replaced it.
     db.step(
       "look_up_dropped_assignees",
       """
@@ -180,8 +172,8 @@ pub Migrations is db.Schema {
         end $$
         """,
     ),
-    // Account 1 answers to ADMIN_TOKEN alone. The check comes first, so that an older copy which is
-    // still serving can't issue it another token in between.
+    // The check comes first, so that an older copy which is still serving can't issue account 1
+    // another token in between.
     db.step(
       "admin_has_no_token",
       """
@@ -218,9 +210,8 @@ pub Migrations is db.Schema {
         """,
     ).block_rollback(),
     db_rules.on_update("offer_ends_once", "offer", "old.state = 'waiting'"),
-    // The same rule as assignee_sees_task, in lookups alone (see "Lookups" in access.stet).
-    // db_rules joins a rule's tables to find the rows that a write affects, however the rule is
-    // worded. The lock has two writers check in turn, even if one isn't this program.
+    // This replaced the library's rule assignee_sees_task, whose joins were slow, with three
+    // triggers of the same name.
     db.step(
       "look_up_assignees_access",
       """
@@ -264,8 +255,9 @@ pub Migrations is db.Schema {
           initially deferred for each row execute function check_assignees_access()
         """,
     ),
+    // This only drops the library's rule. The three triggers remain.
     db_rules.drop("assignee_sees_task"),
-    // The check of dropped assignees again, since Postgres turned its subqueries back into joins.
+    // Postgres had turned the subqueries of look_up_dropped_assignees into joins, which were slow.
     db.step(
       "only_look_up_dropped_assignees",
       """

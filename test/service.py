@@ -6,10 +6,12 @@ import os
 import subprocess
 import time
 from concurrent.futures import ThreadPoolExecutor, wait
+from pathlib import Path
 from urllib.parse import quote, urlencode
 
 ADMIN_TOKEN = "the-admin-token-for-scripts"
 PORT = int(os.environ["PORT"])
+PROJECT = Path(__file__).resolve().parent.parent
 TABLES = ("account", "board", "membership", "board_column", "task", "card", "assignee", "offer")
 
 
