@@ -1,7 +1,6 @@
-// Five boards, of which one person runs two and another is private. The tests of lost homes, of
-// ended offers and of emptying a column start here.
+// The people and boards that scenes start from. One that needs more, or less, sets that up itself.
 import server/scenarios { TestClient }
-import ./helpers { TestBoard, new_board, person }
+import ./helpers { TestBoard, new_board, offer, person, texts }
 
 pub data Company {
   ann: TestClient,
@@ -25,4 +24,18 @@ pub fn set_up() -> Company {
   europe.admit(bo)
   for board in [africa, hr] { board.take_offers() }
   Company { ann, bo, cy, di, europe, asia, mine, africa, hr, task: europe.add("T", europe.to_do) }
+}
+
+pub fn Company.task_path(self) -> Text { "/tasks/{@task}" }
+
+// Has the maker offer the task, and returns the offer's id.
+pub fn Company.offer(self, maker: TestClient, board: TestBoard, as_home: Bool = false) -> Int {
+  reply = offer(maker, @task, board.id, as_home)
+  expect reply.status() == 201 and reply.text_at("state") == "waiting"
+  reply.int_at("id")
+}
+
+// Returns the states of the task's offers, oldest first.
+pub fn Company.offer_states(self, viewer: TestClient) -> List<Text> {
+  texts(viewer.get("{@task_path()}/offers"), "items", "state")
 }

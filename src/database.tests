@@ -3,8 +3,8 @@ import error
 import sql
 import server/scenarios
 import server/test_db
+import ./company { set_up }
 import ./helpers { answer, assign, new_board, person, with_server }
-import ./teams { set_up }
 
 with scenarios
 
@@ -78,8 +78,8 @@ test "breaking a rule about assignees is reported as the server's fault" {
 
 test "the database refuses to change an offer that has ended" {
   with_server(() => {
-    teams = set_up()
-    expect answer(teams.cy, teams.offer(teams.bo, teams.asia), "decline").status() == 204
+    cast = set_up()
+    expect answer(cast.cy, cast.offer(cast.bo, cast.africa), "decline").status() == 204
     for state in ["waiting", "accepted"] {
       expect refusal("update offer set state = {state}").contains("offer_ends_once")
     }

@@ -1,8 +1,7 @@
 // An admin takes every card out of a column.
 import server/scenarios
 import ./company { Company, set_up }
-import ./helpers { assign, assignee_ids, id_of, offer, texts, with_server }
-import ./teams { waiting_at }
+import ./helpers { assign, assignee_ids, id_of, offer, texts, waiting_at, with_server }
 
 with scenarios
 

@@ -125,3 +125,18 @@ pub fn answer(client: TestClient, id: Int, verb: Str, body: Str = "\{}") -> Repl
 pub fn assignee_ids(viewer: TestClient, task: Int) -> List<Int> {
   json.decode<List<Int>>(viewer.get("/tasks/{task}").json_at("assignee_ids"))
 }
+
+// Returns the titles of the offers that wait at the board.
+pub fn waiting_at(board: TestBoard) -> List<Text> {
+  texts(board.admin.get("{board.path}/offers"), "items", "title")
+}
+
+pub fn expect_conflict(reply: Reply, code: Str) {
+  expect reply.status() == 409 and reply.text_at("code") == code
+}
+
+pub fn expect_task(reply: Reply, home: TestBoard, boards: [TestBoard], assignees: [TestClient] = []) {
+  expect reply.status() == 200 and reply.int_at("home_board_id") == home.id
+  expect texts(reply, "cards", "board_id") == boards.map(board => "{board.id}")
+  expect json.decode<List<Int>>(reply.json_at("assignee_ids")) == assignees.map(id_of)
+}

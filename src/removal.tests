@@ -1,7 +1,7 @@
 import tasks
 import server/scenarios
 import server/test_db
-import ./company { Company }
+import ./company { Company, set_up }
 import ./helpers {
   TestBoard, answer, assign, assignee_ids, field, id_of, new_board, offer, person, recall,
   with_server,
@@ -152,7 +152,7 @@ test "only the members of a task's home may delete it from every board" {
 
 test "someone outside a task's home is told what they may not do" {
   with_server(() => {
-    Company { cy, ann, africa, hr, task, .. } = company.set_up()
+    Company { cy, ann, africa, hr, task, .. } = set_up()
     expect answer(cy, offer(ann, task, africa.id).int_at("id"), "accept").status() == 200
     for (reply, what) in [
       (cy.delete("/tasks/{task}"), "delete it"),

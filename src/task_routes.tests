@@ -1,7 +1,6 @@
 import server/scenarios
 import ./company { Company, set_up }
-import ./helpers { new_board, person, texts, with_server }
-import ./teams { expect_conflict }
+import ./helpers { expect_conflict, new_board, person, texts, with_server }
 
 with scenarios
 
