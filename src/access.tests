@@ -1,11 +1,10 @@
 import server/access_test { Customer }
-import server/db { Schema }
 import server/request_search
 import server/scenarios
 import server/test_db
-import ./database
-import ./helpers { admin_token, answer, assign, field, new_board, offer, person, recall, staff }
-import ./main
+import ./helpers {
+  answer, assign, field, new_board, offer, person, recall, staff, with_server_after,
+}
 
 with scenarios
 
@@ -64,16 +63,7 @@ const separate_ids: Sql = """
     setval('task_id_seq', 3000), setval('offer_id_seq', 4000)
   """
 
-fn with_separate_ids(scene: fn()) {
-  settings = ["ADMIN_TOKEN={admin_token}"]
-  test_db.run(
-    main.main,
-    database.Migrations.steps,
-    settings: settings,
-    inserts: [separate_ids],
-    scene,
-  )
-}
+fn with_separate_ids(scene: fn()) { with_server_after(separate_ids, scene) }
 
 test "each route keeps teams apart" {
   set_time_limit(10m)

@@ -1,13 +1,9 @@
 import tasks
-import server/db { Schema }
 import server/scenarios { TestClient, anonymous, kill, start }
-import server/test_db
 import ./company { Company, set_up }
-import ./database
 import ./helpers {
-  admin_token, id_of, new_board, offer, person, staff, texts, with_server, with_token,
+  id_of, new_board, offer, person, staff, texts, with_server, with_token, with_upgrade,
 }
-import ./main
 
 with scenarios
 
@@ -47,8 +43,7 @@ test "nobody can issue account 1 a token" {
   })
 }
 
-// Account 1 and Ann have each been issued a token, and account 1 has a board with a task. It's one
-// statement, since the database's rules are checked after each.
+// Account 1 and Ann have each been issued a token, and account 1 has a board with a task.
 const issued_earlier: Sql = """
   do $$ begin
     update account set token_hash = sha256('issued-to-account-1');
@@ -65,9 +60,7 @@ const issued_earlier: Sql = """
   """
 
 test "upgrading ends the token that account 1 was issued, and takes nothing else" {
-  earlier = database.Migrations.steps[..12]  // Those before admin_has_no_token.
-  settings = ["ADMIN_TOKEN={admin_token}"]
-  test_db.run(main.main, earlier, settings: settings, inserts: [issued_earlier], () => {
+  with_upgrade(added: "admin_has_no_token", issued_earlier, () => {
     expect with_token("spare", "issued-to-account-1").get("/me").status() == 401
     expect id_of(with_token("ann", "issued-to-ann")) == 2
     expect id_of(staff()) == 1

@@ -1,9 +1,5 @@
-import server/db { Schema }
 import server/scenarios { anonymous }
-import server/test_db
-import ./database
-import ./helpers { admin_token, new_board, person, staff, texts, with_server }
-import ./main
+import ./helpers { new_board, person, staff, texts, with_server, with_upgrade }
 
 with scenarios
 
@@ -65,7 +61,6 @@ test "the directory shows anyone signed in just the ids and names of the boards 
   })
 }
 
-// It's one statement, since the database's rules are checked after each.
 const made_earlier: Sql = """
   do $$ begin
     insert into board (name, created_by) values ('Europe', 1);
@@ -76,9 +71,7 @@ const made_earlier: Sql = """
   """
 
 test "a board from before the upgrade takes no offers" {
-  earlier = database.Migrations.steps[..13]  // Those before board_takes_offers.
-  settings = ["ADMIN_TOKEN={admin_token}"]
-  test_db.run(main.main, earlier, settings: settings, inserts: [made_earlier], () => {
+  with_upgrade(added: "takes_offers", made_earlier, () => {
     expect staff().get("/boards/1").json_at("takes_offers") == "false"
     expect staff().get("/directory").int_at("items.size") == 0
   })

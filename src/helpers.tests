@@ -1,5 +1,6 @@
 // What the scenes share. Each runs the real server beside an empty database.
 import json
+import sql
 import server/db { Schema }
 import server/scenarios { Reply, TestClient, as_user }
 import server/test_db
@@ -8,8 +9,25 @@ import ./main
 
 pub const admin_token: Str = "the-admin-token-for-tests"
 
-pub fn with_server(scene: fn()) {
-  test_db.run(main.main, database.Migrations.steps, settings: ["ADMIN_TOKEN={admin_token}"], scene)
+fn run_main(steps: [db.Step], inserts: [Sql], scene: fn()) {
+  test_db.run(main.main, steps, settings: ["ADMIN_TOKEN={admin_token}"], inserts: inserts, scene)
+}
+
+pub fn with_server(scene: fn()) { run_main(database.Migrations.steps, [], scene) }
+
+// Like `with_server`, once `setup` has run on the database.
+pub fn with_server_after(setup: Sql, scene: fn()) {
+  run_main(database.Migrations.steps, [setup], scene)
+}
+
+// Has the server upgrade a database from just before the step that added `added`, which is the name
+// of a column, a constraint or the like. `rows` has to be one statement, since the database's rules
+// are checked after each.
+pub fn with_upgrade(added: Str, rows: Sql, scene: fn()) {
+  steps = database.Migrations.steps
+  at = steps.find_where(step => step.statement().with_placeholders().contains(added))
+    else panic("no step adds that")
+  run_main(steps[..at], [rows], scene)
 }
 
 pub fn with_token(name: Str, token: Str) -> TestClient {
@@ -135,7 +153,12 @@ pub fn expect_conflict(reply: Reply, code: Str) {
   expect reply.status() == 409 and reply.text_at("code") == code
 }
 
-pub fn expect_task(reply: Reply, home: TestBoard, boards: [TestBoard], assignees: [TestClient] = []) {
+pub fn expect_task(
+  reply: Reply,
+  home: TestBoard,
+  boards: [TestBoard],
+  assignees: [TestClient] = [],
+) {
   expect reply.status() == 200 and reply.int_at("home_board_id") == home.id
   expect texts(reply, "cards", "board_id") == boards.map(board => "{board.id}")
   expect json.decode<List<Int>>(reply.json_at("assignee_ids")) == assignees.map(id_of)

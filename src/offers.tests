@@ -1,14 +1,10 @@
-import server/db { Schema }
 import server/scenarios { Reply, TestClient }
-import server/test_db
 import server/two_worlds
 import ./company { Company, set_up }
-import ./database
 import ./helpers {
-  TestBoard, admin_token, answer, assign, expect_conflict, field, id_of, new_board, offer, person,
-  recall, staff, texts, waiting_at, with_server,
+  TestBoard, answer, assign, expect_conflict, field, id_of, new_board, offer, person, recall, staff,
+  texts, waiting_at, with_server, with_upgrade,
 }
-import ./main
 
 with scenarios
 
@@ -94,8 +90,7 @@ test "a declined or a lapsed offer has no words either, but a retry repeats its 
   })
 }
 
-// Account 1's task has an offer that was withdrawn. It's one statement, since the database's rules
-// are checked after each.
+// Account 1's task has an offer that was withdrawn.
 const ended_earlier: Sql = """
   do $$ begin
     insert into board (name, created_by) values ('Europe', 1), ('HR', 1);
@@ -111,9 +106,7 @@ const ended_earlier: Sql = """
   """
 
 test "nor does an offer that ended under an earlier version" {
-  earlier = database.Migrations.steps[..16]  // Those up to offer_ends_once.
-  settings = ["ADMIN_TOKEN={admin_token}"]
-  test_db.run(main.main, earlier, settings: settings, inserts: [ended_earlier], () => {
+  with_upgrade(added: "assignee_without_access", ended_earlier, () => {
     expect staff().get("/tasks/1/offers").json_at("items")
       == `[{"id":1,"task_id":1,"board_id":2,"offered_by":1,"as_home":false,"state":"withdrawn"}]`
   })
