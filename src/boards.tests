@@ -49,13 +49,13 @@ test "only a board's admins say whether it takes offers, and an edit changes not
 test "the directory shows anyone signed in just the ids and names of the boards that take offers" {
   with_server(() => {
     (ann, bo) = (person("ann"), person("bo"))
-    boards = ["Europe", "Asia", "Africa", "Oceania"].map(name => new_board(ann, name))
+    boards = ["Europe", "Asia", "Pacific", "Oceania"].map(name => new_board(ann, name))
     for board in reverse boards[1..] { board.take_offers() }
     boards[3].take_offers(false)
 
     first = bo.get("/directory?limit=1")
     expect first.json_at("items") == `[{"id":2,"name":"Asia"}]`
-    expect texts(bo.get("/directory?after={first.text_at("next")}"), "items", "name") == ["Africa"]
+    expect texts(bo.get("/directory?after={first.text_at("next")}"), "items", "name") == ["Pacific"]
     expect bo.get(boards[1].path).status() == 404
     expect anonymous().get("/directory").status() == 401
   })

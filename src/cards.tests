@@ -25,10 +25,10 @@ test "a shared task is one task, with a place of its own on each board" {
 test "sharing takes someone who sees the task and belongs to the new board" {
   with_server(() => {
     (ann, bo) = (person("ann"), person("bo"))
-    (europe, asia) = (new_board(ann, "Europe"), new_board(bo, "Asia"))
+    (europe, mine) = (new_board(ann, "Europe"), new_board(bo, "Mine"))
     body = field("task_id", europe.add("a", europe.to_do))
     for caller in [ann, bo] {
-      expect caller.post("{asia.path}/cards", body).status() == 404
+      expect caller.post("{mine.path}/cards", body).status() == 404
     }
   })
 }

@@ -4,7 +4,7 @@ import ./helpers { with_server }
 import ./mirror { Mirror, ann, bo, cy, di, picture_of, send }
 import ./model { Request }
 import ./regions {
-  africa, asia, card_for_africa, europe, home_for_asia, local, on_offer, on_task, on_three, on_two,
+  africa, card_for_africa, europe, home_for_mine, local, mine, on_offer, on_task, on_three, on_two,
 }
 
 with scenarios
@@ -70,7 +70,7 @@ test "whatever fails, a task is recalled wholly or not at all" {
 
 test "whatever fails, an offer is accepted wholly or not at all" {
   set_time_limit(10m)
-  (offer, caller) = each((card_for_africa, cy), (home_for_asia, bo))
+  (offer, caller) = each((card_for_africa, cy), (home_for_mine, bo))
   expect_all_or_nothing(on_offer(offer, caller, :accept(none)), status: 200)
 }
 
@@ -120,7 +120,7 @@ test "a late retry doesn't remove a card that has since come back" {
 
 test "a late retry doesn't recall a task that has since been shared again" {
   set_time_limit(10m)
-  sharing = asia.ask(di, :share(on_two, none))
+  sharing = mine.ask(di, :share(on_two, none))
   expect_made_once(on_task(on_two, ann, :recall([])), [sharing], status: 200)
 }
 

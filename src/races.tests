@@ -6,7 +6,7 @@ import ./helpers { with_server }
 import ./mirror { Picture, ann, bo, cy, di, picture_of, send }
 import ./model { Model, Request }
 import ./regions {
-  africa, asia, card_for_africa, europe, home_for_africa, home_for_asia, local, on_offer, on_task,
+  africa, card_for_africa, europe, home_for_africa, home_for_mine, local, mine, on_offer, on_task,
   on_three, on_two,
 }
 
@@ -39,14 +39,14 @@ test "two admins take a shared task off their boards at once" {
   set_time_limit(10m)
   expect_to_take_turns(
     europe.ask(ann, each(:delete, :remove_column(europe.doing), :remove_card(on_two))),
-    asia.ask(bo, each(:delete, :remove_column(asia.doing), :remove_card(on_two))),
+    mine.ask(bo, each(:delete, :remove_column(mine.doing), :remove_card(on_two))),
   )
 }
 
 test "a board is deleted as someone else changes one of its tasks" {
   set_time_limit(10m)
   other = each(
-    asia.ask(di, :share(local, none)),
+    mine.ask(di, :share(local, none)),
     on_task(on_three, cy, :assign(ann)),
     on_task(on_two, bo, :finish),
     on_task(on_two, bo, :delete),
@@ -58,8 +58,8 @@ test "a column is emptied as someone else moves, shares or drops one of its task
   set_time_limit(10m)
   other = each(
     on_task(on_two, bo, :finish),
-    asia.ask(di, :share(local, none)),
-    asia.ask(bo, :empty_column(asia.doing)),
+    mine.ask(di, :share(local, none)),
+    mine.ask(bo, :empty_column(mine.doing)),
   )
   expect_to_take_turns(europe.ask(ann, :empty_column(europe.doing)), other)
 }
@@ -67,8 +67,8 @@ test "a column is emptied as someone else moves, shares or drops one of its task
 test "columns are combined as someone else moves or removes one of their tasks" {
   set_time_limit(10m)
   other = each(
-    asia.ask(bo, :move_card(on_two, asia.done, none)),
-    asia.ask(bo, :delete),
+    mine.ask(bo, :move_card(on_two, mine.done, none)),
+    mine.ask(bo, :delete),
     europe.ask(di, :move_card(on_three, europe.doing, local)),
   )
   expect_to_take_turns(
@@ -80,8 +80,8 @@ test "columns are combined as someone else moves or removes one of their tasks" 
 test "an assignee is removed from one board as someone else changes their other way in" {
   set_time_limit(10m)
   other = each(
-    asia.ask(bo, :remove_member(di)),
-    asia.ask(bo, :remove_card(on_two)),
+    mine.ask(bo, :remove_member(di)),
+    mine.ask(bo, :remove_card(on_two)),
     africa.ask(di, :share(local, none)),
   )
   expect_to_take_turns(europe.ask(ann, :remove_member(di)), other)
@@ -96,9 +96,9 @@ test "a task is recalled as someone else shares, assigns, finishes or recalls it
   set_time_limit(10m)
   (recalled, other) = each(
     (on_task(on_two, ann, :recall([])), africa.ask(di, :share(on_two, none))),
-    (on_task(on_three, ann, :recall([asia.id])), on_task(on_three, bo, :assign(cy))),
-    (on_task(on_three, ann, :recall([asia.id])), on_task(on_three, cy, :finish)),
-    (on_task(on_three, ann, :recall([asia.id])), on_task(on_three, di, :recall([africa.id]))),
+    (on_task(on_three, ann, :recall([mine.id])), on_task(on_three, bo, :assign(cy))),
+    (on_task(on_three, ann, :recall([mine.id])), on_task(on_three, cy, :finish)),
+    (on_task(on_three, ann, :recall([mine.id])), on_task(on_three, di, :recall([africa.id]))),
   )
   expect_to_take_turns(recalled, other)
 }
@@ -128,7 +128,7 @@ test "an offer is accepted as someone else answers it, or lapses it" {
 test "a task's home is accepted as another board accepts it, or the old home acts" {
   set_time_limit(10m)
   other = each(
-    on_offer(home_for_asia, bo, :accept(none)),
+    on_offer(home_for_mine, bo, :accept(none)),
     on_task(on_three, ann, :recall([])),
     europe.ask(ann, :remove_member(di)),
   )
@@ -138,9 +138,9 @@ test "a task's home is accepted as another board accepts it, or the old home act
 test "a task is offered as someone else offers it, recalls it or removes the maker" {
   set_time_limit(10m)
   other = each(
-    on_task(local, ann, :offer(asia.id, as_home: true)),
+    on_task(local, ann, :offer(mine.id, as_home: true)),
     on_task(local, ann, :recall([])),
     europe.ask(ann, :remove_member(di)),
   )
-  expect_to_take_turns(on_task(local, di, :offer(asia.id, as_home: false)), other)
+  expect_to_take_turns(on_task(local, di, :offer(mine.id, as_home: false)), other)
 }

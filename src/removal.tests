@@ -12,7 +12,7 @@ with scenarios
 // Returns three boards that one person runs.
 fn three_boards() -> (TestBoard, TestBoard, TestBoard) {
   ann = person("ann")
-  (new_board(ann, "Europe"), new_board(ann, "Asia"), new_board(ann, "Africa"))
+  (new_board(ann, "Europe"), new_board(ann, "Asia"), new_board(ann, "Pacific"))
 }
 
 // This reads the table, since a task that's left on no board would get 404 just as a deleted one
@@ -39,14 +39,14 @@ test "deleting a board discards only the tasks that are on no other" {
 
 test "a task whose home is deleted moves to the board that has had it longest" {
   with_server(() => {
-    (europe, asia, africa) = three_boards()
+    (europe, asia, pacific) = three_boards()
     (a, b) = (europe.add("a", europe.to_do), europe.add("b", europe.to_do))
-    for board in [africa, asia] { board.share(a, board.to_do) }
-    for board in [asia, africa] { board.share(b, board.to_do) }
-    _ = africa.move(a, africa.doing)
+    for board in [pacific, asia] { board.share(a, board.to_do) }
+    for board in [asia, pacific] { board.share(b, board.to_do) }
+    _ = pacific.move(a, pacific.doing)
 
     expect europe.admin.delete(europe.path).status() == 204
-    expect asia.home_of(a) == africa.id and asia.home_of(b) == asia.id
+    expect asia.home_of(a) == pacific.id and asia.home_of(b) == asia.id
   })
 }
 
@@ -69,16 +69,16 @@ test "deleting a board drops the assignees who saw a task only there" {
 
 test "two boards that are deleted at once leave just the task that's on a third" {
   with_server(() => {
-    (europe, asia, africa) = three_boards()
+    (europe, asia, pacific) = three_boards()
     asia.share(europe.add("on two", europe.to_do), asia.to_do)
     task = europe.add("on three", europe.to_do)
-    for board in [asia, africa] { board.share(task, board.to_do) }
+    for board in [asia, pacific] { board.share(task, board.to_do) }
 
     paths = [europe.path, asia.path]
     statuses =
       simulate(only: [], () => tasks.map_index(2, i => asia.admin.delete(paths[i]).status()))
     expect statuses == [204, 204]
-    expect stored_titles() == ["on three"] and africa.home_of(task) == africa.id
+    expect stored_titles() == ["on three"] and pacific.home_of(task) == pacific.id
   })
 }
 
@@ -136,17 +136,17 @@ test "when both of a task's boards drop its card at once, one has to keep it" {
 
 test "only the members of a task's home may delete it from every board" {
   with_server(() => {
-    (europe, asia, africa) = three_boards()
+    (europe, asia, pacific) = three_boards()
     bo = person("bo")
     asia.admit(bo)
     task = europe.add("a", europe.to_do)
-    for board in [asia, africa] { board.share(task, board.to_do) }
+    for board in [asia, pacific] { board.share(task, board.to_do) }
     assign(task, [bo])
     expect bo.delete("/tasks/{task}").status() == 403
 
     expect europe.admin.delete("{europe.path}/cards/{task}").status() == 204
     expect bo.delete("/tasks/{task}").status() == 204
-    expect africa.picture() == "[] [] []" and stored_titles().is_empty()
+    expect pacific.picture() == "[] [] []" and stored_titles().is_empty()
   })
 }
 

@@ -20,12 +20,11 @@ fn Hidden.board(self, version: Version) -> TestBoard {
 fn expect_hidden(make_secret: concurrent fn(Hidden, Version) -> Reply) {
   two_worlds.run(with_server, worlds => {
     (ann, bo) = (person("ann"), person("bo"))
-    (europe, asia, spare) =
-      (new_board(bo, "Europe"), new_board(ann, "Asia"), new_board(ann, "Spare"))
-    europe.admit(ann)
-    (lent, borrowed) = (europe.add("lent", europe.doing), asia.add("borrowed", asia.doing))
+    (mine, asia, spare) = (new_board(bo, "Mine"), new_board(ann, "Asia"), new_board(ann, "Spare"))
+    mine.admit(ann)
+    (lent, borrowed) = (mine.add("lent", mine.doing), asia.add("borrowed", asia.doing))
     asia.share(lent, asia.doing)
-    expect ann.post("{europe.path}/cards", field("task_id", borrowed)).status() == 201
+    expect ann.post("{mine.path}/cards", field("task_id", borrowed)).status() == 201
     for task in [lent, borrowed] { assign(task, [ann, bo]) }
 
     hidden = Hidden { asia, spare, shared_task: lent }
@@ -39,17 +38,17 @@ fn expect_hidden(make_secret: concurrent fn(Hidden, Version) -> Reply) {
     // The library goes on to try every route. These are the requests that it wouldn't make up:
     // changes that reach into Asia, and refusals that are about it.
     expect bo.post("/tasks/{borrowed}/finish", "").status() == 200
-    expect europe.move(borrowed, europe.doing).status() == 200
-    expect europe.move(borrowed, asia.done).status() == 404
+    expect mine.move(borrowed, mine.doing).status() == 200
+    expect mine.move(borrowed, asia.done).status() == 404
     expect bo.delete("/tasks/{borrowed}").status() == 403
-    expect bo.post("{europe.path}/cards", field("task_id", borrowed)).status() == 409
+    expect bo.post("{mine.path}/cards", field("task_id", borrowed)).status() == 409
     expect bo.post("{asia.path}/cards", field("task_id", borrowed)).status() == 404
     expect bo.put("/tasks/{borrowed}/assignees/{id_of(helpers.staff())}", "").status() == 409
     expect recall(bo, borrowed, keep: []).status() == 403
     expect recall(bo, lent, keep: [spare.id]).status() == 409
     expect recall(bo, lent, keep: [asia.id]).status() == 200
-    expect europe.combine(europe.doing, into: europe.done).status() == 204
-    worlds.also_get(["/me/tasks?limit=1", "{europe.column_path(europe.done)}/cards?limit=1"])
+    expect mine.combine(mine.doing, into: mine.done).status() == 204
+    worlds.also_get(["/me/tasks?limit=1", "{mine.column_path(mine.done)}/cards?limit=1"])
   })
 }
 
