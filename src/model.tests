@@ -124,11 +124,6 @@ pub fn Model.answer(edit self, request: Request) -> Int {
   status
 }
 
-pub fn Model.would_answer(self, request: Request) -> Int {
-  var trial = copy self
-  trial.answer(request)
-}
-
 fn Model.carry_out(edit self, request: Request) -> Int {
   match request.action {
     :add_board => {
