@@ -10,32 +10,30 @@ can be. The second says how many times as long as the storing a request may take
 import sys
 import time
 
+from rows import DOING, DONE, TO_DO, add_boards, add_cards, add_tasks, column_id, column_path
 from service import add_person, call, count, running, sql
 
 SHARED = int(sys.argv[1]) if len(sys.argv) > 1 else 500
 MOST_FILLS = int(sys.argv[2]) if len(sys.argv) > 2 else 2
 
+
+def longest_name(id):
+    return f"rpad({id}::text, 100, '🌍')"
+
+
 # Ann is account 2. Board 1 has 10,000 tasks, and the shared ones are on boards 2 to 20 too. Those
 # are assigned to Ann and 19 others, who are on no board past 3. All 20 boards have about 1,000
-# members. Board b's columns are 1000 * b + 1 and so on, and its third is the finished one.
-# Each board's and column's name is its id, padded to the longest that a name may be.
+# members, and 100 columns. Each board's and column's name is its id, padded to the longest that a
+# name may be.
 FILL = f"""
 insert into account (name, role) select 'person ' || n, 'member' from generate_series(3, 1002) n;
-insert into board (name, created_by) select rpad(n::text, 100, '🌍'), 2 from generate_series(1, 1000) n;
-insert into membership select id, 2, 'admin' from board;
+{add_boards(range(1, 21), admin=2, columns=100, name=longest_name)}
+{add_boards(range(21, 1001), admin=2, name=longest_name)}
 insert into membership select 1, n, 'member' from generate_series(3, 1001) n;
 insert into membership select b, n, 'member' from generate_series(2, 3) b, generate_series(4, 21) n;
 insert into membership select b, n, 'member' from generate_series(2, 20) b, generate_series(22, 1001) n;
-insert into board_column (id, board_id, name, is_finished, position)
-  select 1000 * b + n, b, rpad((1000 * b + n)::text, 100, '🌍'), n = 3, n
-  from generate_series(1, 1000) b, generate_series(1, 100) n where b <= 20 or n <= 3;
-insert into task (title, description, is_finished, home_board_id)
-  select repeat('🌍', 200), repeat('🌍', 5000 * (t <= {SHARED})::int), false, 1
-  from generate_series(1, 10000) t;
-insert into card (task_id, board_id, column_id, is_finished, position)
-  select t, b, 1000 * b + 1, false, t
-  from generate_series(1, 20) b, generate_series(1, 10000) t where b = 1 or t <= {SHARED}
-  order by b, t;
+{add_tasks(range(1, 10_001), home=1, title="repeat('🌍', 200)", description=f"repeat('🌍', 5000 * (t <= {SHARED})::int)")}
+{add_cards(range(1, SHARED + 1), range(2, 21))}
 insert into assignee select t, n from generate_series(1, {SHARED}) t, generate_series(2, 21) n;
 """
 
@@ -86,8 +84,7 @@ def expect_names(path):
 def recall_from_every_board(task):
     """Gives a task of board 21 all the boards and assignees that it may have, and takes it back."""
     sql(f"""
-        insert into card (task_id, board_id, column_id, is_finished, position)
-          select {task}, b, 1000 * b + 2, false, 1 from generate_series(2, 20) b;
+        {add_cards([task], range(2, 21), DOING)}
         insert into assignee select {task}, n from generate_series(4, 23) n
         """)
     path = f"/tasks/{task}/recall"
@@ -141,21 +138,21 @@ with running():
     assert len(listed_ids("/directory")) == len(listed_ids("/boards/102/offers")) == 1000
     assert listed_ids("/tasks/1/offers") == list(range(1, 21))
     expect_names("/me/tasks")
-    expect_names("/boards/20/columns/20001/cards")
+    expect_names(f"{column_path(20, TO_DO)}/cards")
     assert len(expect(200, "GET", "/tasks/1")["cards"]) == 20
     assert len(expect(200, "PATCH", "/tasks/1", {"title": "🌎" * 200})["cards"]) == 20
 
-    expect(204, "DELETE", "/boards/3/columns/3001")
+    expect(204, "DELETE", column_path(3, TO_DO))
     expect(200, "POST", "/tasks/10000/finish")
-    expect(200, "POST", "/boards/1/cards/10000/move", {"column_id": 1001, "before": 1})
-    expect(204, "POST", "/boards/1/columns/1100/move", {"before": 1001})
-    expect(204, "POST", "/boards/1/columns/1001/combine", {"into": 1002})
-    expect(204, "POST", "/boards/1/columns/1002/combine", {"into": 1003})
-    assert listed_ids("/boards/1/columns/1003/cards") == [10000, *range(1, 10000)]
+    expect(200, "POST", "/boards/1/cards/10000/move", {"column_id": column_id(1, TO_DO), "before": 1})
+    expect(204, "POST", f"{column_path(1, 100)}/move", {"before": column_id(1, TO_DO)})
+    expect(204, "POST", f"{column_path(1, TO_DO)}/combine", {"into": column_id(1, DOING)})
+    expect(204, "POST", f"{column_path(1, DOING)}/combine", {"into": column_id(1, DONE)})
+    assert listed_ids(f"{column_path(1, DONE)}/cards") == [10000, *range(1, 10000)]
     assert count("card where not is_finished") == 0
-    for verb, column in (("reopen", "20001"), ("finish", "20003")):
+    for verb, column in (("reopen", TO_DO), ("finish", DONE)):
         moved = expect(200, "POST", f"/tasks/1/{verb}")
-        assert moved["cards"][-1]["column_name"] == column.ljust(100, "🌍")
+        assert moved["cards"][-1]["column_name"] == str(column_id(20, column)).ljust(100, "🌍")
 
     expect(204, "DELETE", "/boards/1/members/3")
     assert count("assignee") == 19 * SHARED
@@ -167,5 +164,5 @@ with running():
     assert count("offer where state = 'lapsed'") == 20 * SHARED - 1
     expect(204, "DELETE", "/boards/101")
     assert count("offer") == 20 * SHARED - min(SHARED, 1000)
-    expect(204, "DELETE", "/boards/4/columns/4003/cards")
+    expect(204, "DELETE", f"{column_path(4, DONE)}/cards")
     assert count("task where home_board_id = 5") == SHARED and count("card") == 16 * SHARED

@@ -5,36 +5,26 @@ The argument says how many tasks each of the 90 older boards has.
 """
 import sys
 
+from rows import DONE, add_boards, add_tasks
 from service import add_person, count, expect_no_stall, freeze_statistics, load, running
 
 OLD_TASKS = int(sys.argv[1]) if len(sys.argv) > 1 else 200
+FIRST_NEW_TASK = 90 * OLD_TASKS + 1
 
-# Ann is account 2, and the 40 people are 4 to 43. Board b's columns are 1000 * b + 1 and so on, and
-# its third is the finished one.
+# Ann is account 2, and the 40 people are 4 to 43.
 FILL_OLD = f"""
 insert into account (name, role) select 'person', 'member' from generate_series(1, 40);
-insert into board (name, created_by) select 'old', 4 + b % 40 from generate_series(1, 90) b;
-insert into membership select id, 4 + (id + n) % 40, 'admin' from board, generate_series(0, 9) n;
-insert into board_column (id, board_id, name, is_finished, position)
-  select 1000 * id + n, id, 'column', n = 3, n from board, generate_series(1, 3) n;
-insert into task (title, description, is_finished, home_board_id)
-  select 'task', '', true, id from board, generate_series(1, {OLD_TASKS}) order by id;
-insert into card (task_id, board_id, column_id, is_finished, position)
-  select id, home_board_id, 1000 * home_board_id + 3, true, id from task;
+{add_boards(range(1, 91), admin="4 + b % 40")}
+insert into membership select id, 4 + (id + n) % 40, 'admin' from board, generate_series(1, 9) n;
+{add_tasks(range(1, FIRST_NEW_TASK), home=f"1 + (t - 1) / {OLD_TASKS}", column=DONE)}
 insert into assignee select id, 4 + (home_board_id + id % 10) % 40 from task;
 """
 
 # Cy is account 44, and the new boards are 91 to 98.
-FILL_NEW = """
-insert into board (name, created_by) select 'new', 2 from generate_series(1, 8);
-insert into membership select b, 2, 'admin' from generate_series(91, 98) b;
+FILL_NEW = f"""
+{add_boards(range(91, 99), admin=2)}
 insert into membership select b, 44, 'member' from generate_series(91, 98) b;
-insert into board_column (id, board_id, name, is_finished, position)
-  select 1000 * b + n, b, 'column', n = 3, n from generate_series(91, 98) b, generate_series(1, 3) n;
-insert into task (title, description, is_finished, home_board_id)
-  select 'task', '', false, b from generate_series(91, 98) b, generate_series(1, 10000) order by b;
-insert into card (task_id, board_id, column_id, is_finished, position)
-  select id, home_board_id, 1000 * home_board_id + 1, false, id from task where not is_finished;
+{add_tasks(range(FIRST_NEW_TASK, FIRST_NEW_TASK + 80_000), home=f"91 + (t - {FIRST_NEW_TASK}) / 10000")}
 insert into assignee select id, 44 from task where not is_finished;
 """
 

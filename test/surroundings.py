@@ -8,6 +8,7 @@ doesn't depend on the machine.
 """
 import time
 
+from rows import DONE, TO_DO, add_boards, add_tasks, column_id, column_path
 from service import add_person, call, count, database_url, freeze_statistics, load, running, sql
 
 TASKS = 400
@@ -22,34 +23,17 @@ MOST_READS_PER_TASK = 2000
 NEIGHBORS = [(40, 20), (20_000, 1)]
 
 
-def add_boards(first, last):
-    """Board b's columns are 10 * b + 1 and so on, and its third is the finished one."""
-    return f"""
-        insert into board (id, name, created_by) select b, 'board', 1 + b % 6 from generate_series({first}, {last}) b;
-        insert into membership select b, 1, 'admin' from generate_series({first}, {last}) b;
-        insert into board_column (id, board_id, name, is_finished, position)
-          select 10 * b + n, b, 'column', n = 3, n from generate_series({first}, {last}) b, generate_series(1, 3) n;
-        """
-
-
-def add_tasks(first, size, home, boards=1):
-    """Puts each in the first column of its home, and of the next boards. `home` may depend on its id, t."""
-    return f"""
-        insert into task (id, title, description, is_finished, home_board_id)
-          select t, 'task', '', false, {home} from generate_series({first}, {first + size - 1}) t;
-        insert into card (task_id, board_id, column_id, is_finished, position)
-          select id, home_board_id + n, 10 * (home_board_id + n) + 1, false, id
-          from task, generate_series(0, {boards - 1}) n where id >= {first} order by n, id;
-        """
+def add_staff_boards(boards):
+    return add_boards(boards, admin=1, created_by="1 + b % 6")
 
 
 def add_neighbors(people, boards_each):
     load(f"""
         insert into account (id, name, role) select 100 + n, 'person', 'member' from generate_series(0, {people - 1}) n;
-        {add_boards(1, 90)}
+        {add_staff_boards(range(1, 91))}
         insert into membership select 1 + (id - 100 + n) % 90, id, 'member'
           from account, generate_series(0, {boards_each - 1}) n where id >= 100;
-        {add_tasks(1, 9000, f"1 + t % {people} % 90")}
+        {add_tasks(range(1, 9001), home=f"1 + t % {people} % 90")}
         insert into assignee select id, 100 + id % {people} from task;
         insert into offer (task_id, board_id, offered_by, as_home, state, title, description)
           select id, 1 + home_board_id % 90, 100 + id % {people}, false, 'declined', '', '' from task;
@@ -71,17 +55,17 @@ def add_team():
     Those are on the next five boards too. Account 2 runs all six, and each of the others is on fewer.
     """
     load(f"""
-        {add_boards(101, 100 + TEAM_BOARDS)}
+        {add_staff_boards(range(101, 101 + TEAM_BOARDS))}
         insert into membership select id, n, 'member' from board, generate_series(2, 6) n where id > 100;
-        {add_tasks(10_001, 8000, "101 + t % 8")}
+        {add_tasks(range(10_001, 18_001), home="101 + t % 8")}
         {give_to_team(10_001)}
         """)
     for home in HOMES:
         load(f"""
-            {add_boards(home, home + 5)}
+            {add_staff_boards(range(home, home + 6))}
             insert into membership select {home} + b, n, 'admin'
               from generate_series(0, 5) b, generate_series(2, 6) n where n = 2 or b + n <= 6;
-            {add_tasks(home * 100, TASKS, home, boards=6)}
+            {add_tasks(range(home * 100, home * 100 + TASKS), home, on_boards=6)}
             {give_to_team(home * 100)}
             """)
 
@@ -91,9 +75,9 @@ def heavy_changes(home):
         ("DELETE", f"/boards/{home}/members/6", None),
         ("DELETE", f"/boards/{home + 3}/members/3", None),
         ("DELETE", f"/boards/{home}", None),
-        ("DELETE", f"/boards/{home + 1}/columns/{10 * home + 11}", None),
-        ("POST", f"/boards/{home + 2}/columns/{10 * home + 21}/combine", {"into": 10 * home + 23}),
-        ("DELETE", f"/boards/{home + 2}/columns/{10 * home + 23}/cards", None),
+        ("DELETE", column_path(home + 1, TO_DO), None),
+        ("POST", f"{column_path(home + 2, TO_DO)}/combine", {"into": column_id(home + 2, DONE)}),
+        ("DELETE", f"{column_path(home + 2, DONE)}/cards", None),
     ]
 
 
