@@ -28,7 +28,6 @@
 - With no `column_id`, a new or shared task goes last in the first open column, or in the finished one if it's finished. A task that's made in the finished column starts finished.
 - Sharing never finishes or reopens a task, so a column of the wrong kind gets 409 `wrong_column`.
 - A finished task goes last in each other board's finished column, and a reopened one last in its first open column. Tasks that are finished together keep the order that they had on each board. Finishing a finished task, or reopening an open one, moves nothing.
-- A task's home starts as the board that it was made on.
 - When a lost home passes to one of the caller's boards, their role there doesn't matter. A board that gets a task again counts as the newest to have it.
 - An assignee who was dropped isn't assigned again if they regain access.
 - Which names a card shows goes by how things stand at the request, or after its change. They're shown exactly as they were saved.
@@ -42,7 +41,6 @@
 - An offer is refused, in this order, with 403 for `as_home` from outside the home; 404 if the board takes no offers, as if it didn't exist, even for its members; 409 `already_on_board` if it has the task, or with `as_home` is its home; 409 `already_offered` while one of that task to that board waits; and 409 `quota`.
 - An offer isn't a card. It doesn't save a task from being discarded, or let anyone be assigned.
 - An offer that has ended never waits again. It stays in the task's list until the next one to that board replaces it, and its id then gets 404. Any offer is deleted with its task or the offered board.
-- Replacing its maker's token doesn't lapse an offer. The database keeps an ended one's words.
 - Someone who answers an offer from only its other side gets 403, and from neither 404, whatever they send. A maker who no longer sees the task is on neither, unless they belong to the offered board. Someone on both sides may give any answer, even to their own offer.
 - Answering an offer that has ended gets 409 `offer_ended`, but an accept whose body can't be read gets 400 first.
 - An accepted card lands as a shared one does, and has sharing's refusals, which leave the offer waiting. With `as_home`, the old home keeps its card, and if the new one has a card, that stays put and `column_id` is ignored.

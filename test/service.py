@@ -27,7 +27,7 @@ def call(token, method, path, body=None, port=PORT):
 
 @contextlib.contextmanager
 def running(port=PORT, **overrides):
-    settings = dict(os.environ, ADMIN_TOKEN=ADMIN_TOKEN, PORT=str(port), **overrides)
+    settings = {**os.environ, "ADMIN_TOKEN": ADMIN_TOKEN, "PORT": str(port), **overrides}
     server = subprocess.Popen([os.environ["PROGRAM"]], env=settings)
     try:
         deadline = time.monotonic() + 60
