@@ -1,46 +1,7 @@
-// A task service on Postgres, where one task can be on several boards. Any number of copies can
-// share the database. database.stet has the tables, and access.stet says who may reach which rows.
+// A task service on Postgres, where one task can be on several boards. schema.sql has the tables,
+// access.stet says who may reach which rows, and each feature's module adds its own routes.
 //
-// What must never happen, and what stops it:
-// - A task is on a board twice. The unique key once_per_board refuses that.
-// - A task is finished on only some boards. Foreign keys tie each card to its task and its column.
-// - A task that's on another board is discarded, or is left with no home. homes.plan is proved not
-//   to do that, and foreign keys tie a task to its cards and its home.
-// - Emptying a column takes a card from another. It's proved to take off just the tasks that it
-//   found there, as a deletion does, and main.tests compares every board with a model.
-// - A lost home passes to someone else's board while the task is on one of the caller's. homes.plan
-//   is proved not to do that either, and every way to lose a home goes through it.
-// - A recall leaves a task on a board that wasn't kept, or takes it off its home. The boards that
-//   it leaves are proved to be just the others, and recall.tests tries the statement.
-// - Someone outside a task's home recalls it. That takes a HomeMember, whose check is proved.
-// - Combining columns loses or reorders cards. The order and its positions are proved not to.
-// - An assignee can't see their task. The triggers assignee_sees_task refuse that.
-// - An assignee who still sees their task is dropped. The trigger assignee_with_access_stays
-//   refuses that.
-// - Someone's list misses or repeats a task. main.tests compares it with a model.
-// - An outsider sees or changes a board or a task. A statement can only name a table through
-//   access.stet, but a new function there could allow it. So access.tests tries each route.
-// - A viewer learns about a task's other boards. SeenTasks gives out only ids and positions from
-//   those, and any name that's in the directory. task_view.tests compares replies in two worlds.
-// - A card shows another board's or column's name. One statement reads each name by the id that's
-//   beside it, and main.tests compares them with a model.
-// - An offer is accepted by an outsider, or twice. That takes a Recipient, whose check is proved,
-//   and the rule offer_ends_once refuses to change one that has ended.
-// - An offer outlasts a recall, or its maker's access. Each change that could cause that is proved
-//   to call lapsing.stet, whose statements main.tests compares with a model.
-// - An offer shows either side more of the other. It holds copies of the task's words, a Recipient
-//   only reaches the task by accepting, and offers.tests compares the replies in two worlds.
-// - An offer that has ended shows the task's words. A stored offer isn't JSON, and no OfferView has
-//   them, which is proved.
-// - A change is made under a token that has been replaced. Each is proved to confirm its token once
-//   it has the lock, and accounts.tests tries that.
-// - Anything but ADMIN_TOKEN signs in as account 1. The check admin_has_no_token refuses to store
-//   a token for it.
-// - One change holds up the rest for minutes. A statement takes one Batch of tasks at most, and
-//   looks other rows up by their keys. The scripts in test/ time the heaviest requests, and count
-//   the rows that they read.
-// - A change is half made, or two overlap. Each is one transaction, and is proved to take the one
-//   lock. faults.tests and races.tests try that.
+// NOTES.md has the rules that must always hold, and README.md says which are proved or tested.
 
 import cores
 import keys
