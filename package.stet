@@ -12,6 +12,10 @@ limits src/main.stet
   // These show the order of boards that the caller may not belong to, so no handler may have them.
   only src/finishing may use src/access.SeenTasks.card_positions, src/access.SeenTasks.column_ends
 
+  // These tell of an offer's maker and board, so no handler may have them either.
+  only src/lapsing may use src/access.maker_sees_task, src/access.maker_belongs_to_home
+  only src/lapsing may use src/access.board_has_card, src/access.board_is_home
+
   // Every other route takes one of src/access's callers, which wait for their turn.
   only src/accounts may use http.SignedIn.admit
   nobody may use http.Staff.admit

@@ -81,7 +81,8 @@ pub fn OfferedTaskViewer.withdraw(self, edit tx: Tx) {
 }
 
 // ## What an offer's two sides have now
-// These are conditions on offers that the caller already has.
+// These are conditions on offers that the caller already has. package.stet keeps them to
+// lapsing.stet, which has no handler.
 
 pub fn maker_sees_task() -> sql.Where<Offers> { sees<Offers>("offer.offered_by", "offer.task_id") }
 
